@@ -1,0 +1,36 @@
+// Parses a line into a request. README.md lists the commands.
+import ./rejection { Rejection }
+import ./values { Name, Place, Registered }
+
+pub type Request = query(Query) | command(Command)
+
+pub type Query = precincts(after: Place?)
+
+pub type Command = set_precinct(place: Place, registered: Registered)
+
+pub fn parse(line: [u8]) -> Request {
+  text = line.utf8() else fail Rejection.unknown
+  match text.words().list()[..] {
+    ["PRECINCT", place, registered] =>
+      :command(:set_precinct(parse_place(place), parse_registered(registered)))
+    ["PRECINCTS"] => :query(:precincts(none))
+    ["PRECINCTS", after] => :query(:precincts(parse_place(after)))
+    [word, ..] if is_command(word) => fail Rejection.args
+    else => fail Rejection.unknown
+  }
+}
+
+fn is_command(word: Str) -> Bool { word is "PRECINCT" | "PRECINCTS" }
+
+fn parse_name(word: Str) -> Name { Name.of(word) else fail Rejection.bad_name }
+
+fn parse_place(word: Str) -> Place {
+  (region, name) = word.cut('/')
+  (parse_name(region), parse_name(name else fail Rejection.bad_name))
+}
+
+fn parse_number(word: Str) -> Int { word.parse_digits(10) else fail Rejection.bad_number }
+
+fn parse_registered(word: Str) -> Registered {
+  Registered.of(parse_number(word)) else fail Rejection.bad_number
+}

@@ -1,0 +1,18 @@
+expect parse(" PRECINCT  north/1\t500 ") == :command(:set_precinct(("north", "1"), 500))
+expect parse("") fails :unknown
+expect parse([0xff]) fails :unknown
+expect parse("PRECINCT north/1") fails :args
+
+test "a precinct is a region and a name" {
+  place = each("north", "north/", "/1", "North/1", "a/b/c", "a/b=c")
+  expect parse("PRECINCT {place} 5") fails :bad_name
+}
+
+test "a registration is a number in range" {
+  number = each("-1", "+1", "1.5", "1,000", "100000001", "99999999999999999999")
+  expect parse("PRECINCT north/1 {number}") fails :bad_number
+}
+
+test "no line makes the parser panic" (line: List<u8>) {
+  _ = parse(line) catch _ { return }
+}

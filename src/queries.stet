@@ -1,0 +1,29 @@
+// The requests that read. Each reply comes from the State as it was at one moment.
+import ./protocol { Query }
+import ./state { State }
+import ./values { Place, place_text }
+
+const page_size = 500
+
+pub fn run(state: State, query: Query) -> Text {
+  match query {
+    :precincts(after) => list_precincts(state, after)
+  }
+}
+
+fn list_precincts(state: State, after: Place?) -> Text {
+  var lines = List<Text>()
+  for row in state.precincts.all().after(after) {
+    if lines.size == page_size { return listing(lines, has_more: true) }
+    lines.push("{place_text(row.key())} registered={row.value().registered}")
+  }
+
+  listing(lines)
+}
+
+fn listing(lines: [Text], has_more: Bool = false) -> Text {
+  var reply = if has_more { "OK {lines.size} more" } else { "OK {lines.size}" }
+  for line in lines { reply.add("\n{line}") }
+
+  reply
+}

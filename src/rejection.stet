@@ -1,0 +1,8 @@
+// Why a request was refused. The client gets "ERR", the case's name and its explanation.
+pub table Rejection | explanation: Str {
+  unknown           | "there's no such command"
+  args              | "wrong number of arguments"
+  bad_name          | "a name is 1 to 32 of a-z, 0-9 and -, and a precinct is region/name"
+  bad_number        | "a number is malformed or out of range"
+  full              | "the desk has no room for another"
+}

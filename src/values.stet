@@ -1,0 +1,15 @@
+// Names and numbers. Each one's range is part of its type, so it's checked once, where it's read
+// from a request or from the disk.
+
+pub type Name = Text where is_name(it)
+
+// A precinct's region, and its name there. Two regions may use the same name.
+pub type Place = (Name, Name)
+
+pub type Registered = Int where 0 <= it <= 100_000_000
+
+fn is_name(text: Str) -> Bool {
+  1 <= text.size <= 32 and text.bytes.all(c => c is 'a'..='z' | '0'..='9' | '-')
+}
+
+pub fn place_text(place: Place) -> Text { "{place.0}/{place.1}" }
