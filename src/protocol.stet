@@ -8,6 +8,13 @@ pub type Query = precincts(after: Place?)
 
 pub type Command = set_precinct(place: Place, registered: Registered)
 
+// Returns the token in a connection's first line.
+pub fn parse_sign_in(line: [u8]) -> Text {
+  text = line.utf8() else fail Rejection.auth
+  ["AUTH", token] = text.words().list()[..] else fail Rejection.auth
+  token
+}
+
 pub fn parse(line: [u8]) -> Request {
   text = line.utf8() else fail Rejection.unknown
   match text.words().list()[..] {

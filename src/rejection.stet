@@ -1,5 +1,8 @@
 // Why a request was refused. The client gets "ERR", the case's name and its explanation.
 pub table Rejection | explanation: Str {
+  auth              | "begin with AUTH and a valid token"
+  denied            | "that isn't for your kind of token"
+  busy              | "try again later"
   unknown           | "there's no such command"
   args              | "wrong number of arguments"
   bad_name          | "a name is 1 to 32 of a-z, 0-9 and -, and a precinct is region/name"

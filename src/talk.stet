@@ -5,8 +5,9 @@ import net
 import server/listener
 import server/rules
 import server/store
+import ./access { Client }
 import ./commands
-import ./protocol
+import ./protocol { Request }
 import ./queries
 import ./rejection { Rejection }
 import ./state { database }
@@ -19,14 +20,30 @@ pub const options: listener.Options = listener.Options {
   files_per_connection: 0,
 }
 
-pub fn handle_connection(edit connection: listener.Connection) {
+pub fn handle_connection(edit connection: listener.Connection, tokens: access.Tokens) {
+  connection.mark_idle()
+  first_line = connection.read_line(max_line_size)
+
+  // A stranger may be speaking another protocol, so its later lines mustn't be tried.
+  client = tokens.identify(connection.socket, protocol.parse_sign_in(first_line)) catch reason {
+    return connection.send("{refusal(reason)}\n")
+  }
+
+  connection.send(match client {
+    :editor(name) => "OK editor {name}\n"
+    :source(name) => "OK source {name}\n"
+  })
+
+  connection.idle_timeout = 12h  // A reporter may wait most of the night for the next count.
+  answer_requests(edit connection, client)
+}
+
+fn answer_requests(edit connection: listener.Connection, client: Client) {
   loop {
     connection.mark_idle()  // A shutdown doesn't wait for a connection that is between requests.
     line = connection.read_line(max_line_size)
-    reply = respond(line) catch e {
+    reply = respond(client, protocol.parse(line)) catch e {
       match e {
-        // The client may be speaking another protocol, so its later lines mustn't run as commands.
-        Rejection(:unknown) => return connection.send("{refusal(:unknown)}\n")
         Rejection(reason) => refusal(reason)
         error.Error(failure) => {
           Log.line("the store failed: {failure}")
@@ -41,21 +58,24 @@ pub fn handle_connection(edit connection: listener.Connection) {
 
 fn refusal(reason: Rejection) -> Text { "ERR {reason.name} {reason.explanation}" }
 
-fn respond(line: [u8]) -> Text {
-  match protocol.parse(line) {
+// This is the only place that decides who may do what.
+fn respond(client: Client, request: Request) -> Text {
+  match (client, request) {
     // A read runs in a task of its own, so that a long one doesn't hold up other clients.
-    :query(query) => store.read_state(database.state(), state => queries.run(state, query))
-    :command(command) => {
+    (:editor(_), :query(query)) =>
+      store.read_state(database.state(), state => queries.run(state, query))
+    (:editor(_), :command(command)) => {
       database.change(rules.no_caller(), (state, _) => commands.run(edit state, command))
       "OK"
     }
+    (:source(_), :query(_) | :command(_)) => fail Rejection.denied
   }
 }
 
 // The listener calls this whenever a connection ends, unless handle_connection returned normally.
 pub fn send_goodbye(socket: net.Conn, reason: listener.EndReason) {
   match reason {
-    :full => _ = Net.write(socket, "ERR busy try again later\n")
+    :full => _ = Net.write(socket, "{refusal(:busy)}\n")
     :too_long => _ = Net.write(socket, "ERR too_long a line is at most {max_line_size} bytes\n")
     :draining | :idle | :stopped(_) | :closed | :aborted => {}
   }
