@@ -6,5 +6,7 @@ import ./state { State }
 pub fn run(edit state: State, command: Command) {
   match command {
     :set_precinct(place, registered) => state.set_precinct(place, registered)
+    :rank(source, rank) => state.ranking.set(source, rank)
+    :unrank(source) => state.ranking.remove(source)
   }
 }

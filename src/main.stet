@@ -1,7 +1,7 @@
-// EDITOR_TOKENS=name:token,… SOURCE_TOKENS=name:token,… returns-desk --listen HOST:PORT [--data
-// DIR]
+// returns-desk --listen HOST:PORT [--data DIR]
 //
-// Collects running vote counts on election night. README.md describes the protocol.
+// Collects running vote counts on election night. It takes its clients' tokens from EDITOR_TOKENS
+// and SOURCE_TOKENS. README.md describes the protocol.
 import cli
 import net
 import system

@@ -8,6 +8,7 @@ const page_size = 500
 pub fn run(state: State, query: Query) -> Text {
   match query {
     :precincts(after) => list_precincts(state, after)
+    :sources => listing(state.ranking.best_first().map(((rank, name)) => "{name} rank={rank}"))
   }
 }
 

@@ -7,5 +7,6 @@ pub table Rejection | explanation: Str {
   args              | "wrong number of arguments"
   bad_name          | "a name is 1 to 32 of a-z, 0-9 and -, and a precinct is region/name"
   bad_number        | "a number is malformed or out of range"
+  unranked          | "the editors haven't ranked that source"
   full              | "the desk has no room for another"
 }

@@ -2,6 +2,7 @@
 import server/saved_state
 import server/store
 import ./precincts { Precinct }
+import ./ranks { Ranking }
 import ./rejection { Rejection }
 import ./values { Place, Registered }
 
@@ -9,6 +10,7 @@ const max_precincts = 50_000
 
 pub type State {
   pub readonly precincts: store.Table<Place, Precinct> = store.Table(max_rows: max_precincts),
+  pub ranking: Ranking = Ranking(),
 }
 
 pub State is store.Tables

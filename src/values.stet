@@ -7,6 +7,7 @@ pub type Name = Text where is_name(it)
 pub type Place = (Name, Name)
 
 pub type Registered = Int where 0 <= it <= 100_000_000
+pub type Rank = Int where 1 <= it <= 1_000  // 1 is the most trusted.
 
 fn is_name(text: Str) -> Bool {
   1 <= text.size <= 32 and text.bytes.all(c => c is 'a'..='z' | '0'..='9' | '-')
