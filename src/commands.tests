@@ -30,3 +30,33 @@ test "the desk has room for 1,000 sources, which can still be moved" {
   expect desk.ask("RANK another 1") == "ERR full"
   expect desk.ask("RANK source-7 2") == "OK"
 }
+
+test "reports wait for the count to open, and then fix the candidates" {
+  var desk = Desk()
+  desk.run(["PRECINCT north/1 1000", "RANK county 1"])
+  expect desk.report("county", 1, 2) == "ERR not_open"
+  for line in ["OPEN", "OPEN ann", "OPEN ann bob ann"] { expect desk.ask(line) == "ERR ballot" }
+
+  expect desk.ask("OPEN {List.filled_by(33, i => "c{i}").join(" ")}") == "ERR ballot"
+  desk.run(["OPEN ann bbo", "OPEN ann bob"])
+  expect desk.report("county", 1, 2) == "OK 1 accepted"
+  expect desk.ask("OPEN bob ann") == "ERR in_use"
+  expect desk.ask("OPEN ann bob") == "OK"
+}
+
+test "a report names each candidate once, in any order" {
+  var desk = Desk.opened()
+  for votes in ["", "ann=1", "ann=1 ann=2", "ann=1 cy=2", "ann=1 bob=2 bob=2", "1 2"] {
+    expect desk.ask("REPORT north/1 {votes}") == "ERR counts"
+  }
+
+  expect desk.ask("REPORT north/1 bob=2 ann=1") == "OK 1 accepted"
+  expect desk.ask("SHOW north/1") == "OK 1\n1 county accepted votes ann=1 bob=2"
+}
+
+test "a report needs a ranked source, a known precinct and counts in range" {
+  var desk = Desk.opened()
+  expect desk.report("blog", 1, 2) == "ERR unranked"
+  expect desk.report("county", 1, 2, "north/2") == "ERR missing"
+  expect desk.report("county", each(-1, 1_000_000_000_000), 2) == "ERR bad_number"
+}

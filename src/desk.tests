@@ -3,15 +3,28 @@ import ./commands
 import ./protocol
 import ./queries
 import ./state { State }
+import ./values { Name }
 
 pub type Desk { state: State = State.new() }
 
 pub fn Desk.new() -> Desk { Desk {} }
 
-// Returns the reply to an editor's request, without the explanation of a refusal.
-pub fn Desk.ask(edit self, line: Str) -> Text {
+// A desk that's ready for reports on north/1.
+pub fn Desk.opened() -> Desk {
+  var desk = Desk()
+  desk.run(["PRECINCT north/1 1000", "RANK county 1", "RANK wire 2", "RANK rita 2", "OPEN ann bob"])
+  desk
+}
+
+// Returns the reply to a report of Ann's and Bob's votes.
+pub fn Desk.report(edit self, source: Name, ann: Int, bob: Int, place: Str = "north/1") -> Text {
+  @ask("REPORT {place} ann={ann} bob={bob}", source)
+}
+
+// Returns the reply to a request, without the explanation of a refusal. Only a REPORT has a source.
+pub fn Desk.ask(edit self, line: Str, source: Name = "county") -> Text {
   var draft = copy @state
-  reply = respond(edit draft, line) catch reason { return "ERR {reason.name}" }
+  reply = respond(edit draft, line, source) catch reason { return "ERR {reason.name}" }
   @state = draft
   reply
 }
@@ -21,8 +34,9 @@ pub fn Desk.run(edit self, lines: [Str]) {
   for line in lines { expect @ask(line) == "OK" }
 }
 
-fn respond(edit state: State, line: Str) -> Text {
+fn respond(edit state: State, line: Str, source: Name) -> Text {
   match protocol.parse(line) {
+    :report(place, votes) => commands.report(edit state, source, place, votes)
     :query(query) => queries.run(state, query)
     :command(command) => {
       commands.run(edit state, command)

@@ -60,8 +60,10 @@ test "a client that doesn't begin with a valid token is cut off before its next 
   })
 }
 
-test "a source can't run the desk or read it" {
+test "a source can't run the desk or read it, and an editor can't report" {
   with_server(() => {
+    sign_in("eve")
+    expect send("eve", "REPORT north/1 ann=1 bob=2").starts_with("ERR denied ")
     sign_in("wire")
     for request in ["PRECINCT north/1 500", "PRECINCTS"] {
       expect send("wire", request).starts_with("ERR denied ")

@@ -1,13 +1,17 @@
 // Parses a line into a request. README.md lists the commands.
 import ./rejection { Rejection }
-import ./values { Name, Place, Rank, Registered }
+import ./values { Name, Place, Rank, Registered, Votes }
 
-pub type Request = query(Query) | command(Command)
+pub type Request =
+  | query(Query)
+  | command(Command)
+  | report(place: Place, votes: List<(Name, Votes)>)
 
-pub type Query = precincts(after: Place?) | sources
+pub type Query = precincts(after: Place?) | sources | show(place: Place)
 
 pub type Command =
   | set_precinct(place: Place, registered: Registered)
+  | open(candidates: List<Name>)
   | rank(source: Name, rank: Rank)
   | unrank(source: Name)
 
@@ -20,11 +24,15 @@ pub fn parse_sign_in(line: [u8]) -> Text {
 
 pub fn parse(line: [u8]) -> Request {
   text = line.utf8() else fail Rejection.unknown
-  match text.words().list()[..] {
+  words = text.words().list()
+  match words[..] {
+    ["REPORT", place, ..] => :report(parse_place(place), words[2..].map(parse_votes))
+    ["OPEN", ..] => :command(:open(words[1..].map(parse_name)))
     ["PRECINCT", place, registered] =>
       :command(:set_precinct(parse_place(place), parse_registered(registered)))
     ["RANK", source, rank] => :command(:rank(parse_name(source), parse_rank(rank)))
     ["UNRANK", source] => :command(:unrank(parse_name(source)))
+    ["SHOW", place] => :query(:show(parse_place(place)))
     ["SOURCES"] => :query(:sources)
     ["PRECINCTS"] => :query(:precincts(none))
     ["PRECINCTS", after] => :query(:precincts(parse_place(after)))
@@ -34,7 +42,7 @@ pub fn parse(line: [u8]) -> Request {
 }
 
 fn is_command(word: Str) -> Bool {
-  word is "PRECINCT" | "RANK" | "UNRANK" | "SOURCES" | "PRECINCTS"
+  word is "REPORT" | "PRECINCT" | "RANK" | "UNRANK" | "SHOW" | "SOURCES" | "PRECINCTS"
 }
 
 fn parse_name(word: Str) -> Name { Name.of(word) else fail Rejection.bad_name }
@@ -51,3 +59,9 @@ fn parse_registered(word: Str) -> Registered {
 }
 
 fn parse_rank(word: Str) -> Rank { Rank.of(parse_number(word)) else fail Rejection.bad_number }
+
+fn parse_votes(word: Str) -> (Name, Votes) {
+  (candidate, number) = word.cut('=')
+  votes = Votes.of(parse_number(number else fail Rejection.counts)) else fail Rejection.bad_number
+  (parse_name(candidate), votes)
+}

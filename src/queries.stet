@@ -1,13 +1,14 @@
 // The requests that read. Each reply comes from the State as it was at one moment.
 import ./protocol { Query }
 import ./state { State }
-import ./values { Place, place_text }
+import ./values { Name, Place, place_text }
 
 const page_size = 500
 
 pub fn run(state: State, query: Query) -> Text {
   match query {
     :precincts(after) => list_precincts(state, after)
+    :show(place) => show(state, place)
     :sources => listing(state.ranking.best_first().map(((rank, name)) => "{name} rank={rank}"))
   }
 }
@@ -20,6 +21,20 @@ fn list_precincts(state: State, after: Place?) -> Text {
   }
 
   listing(lines)
+}
+
+fn show(state: State, place: Place) -> Text {
+  listing(state.precinct(place).reports.map(report => {
+    votes = votes_text(state.candidates, report.counts)
+    "{Int(report.id)} {report.source} {report.status.describe()} {votes}"
+  }))
+}
+
+fn votes_text(candidates: [Name], counts: [Int]) -> Text {
+  var text = "votes"
+  for at, candidate in candidates { text.add(" {candidate}={counts[at]}") }
+
+  text
 }
 
 fn listing(lines: [Text], has_more: Bool = false) -> Text {

@@ -68,7 +68,11 @@ fn respond(client: Client, request: Request) -> Text {
       database.change(rules.no_caller(), (state, _) => commands.run(edit state, command))
       "OK"
     }
-    (:source(_), :query(_) | :command(_)) => fail Rejection.denied
+    (:source(name), :report(place, votes)) => database.change(
+      rules.no_caller(),
+      (state, _) => commands.report(edit state, name, place, votes),
+    )
+    (:source(_), :query(_) | :command(_)) | (:editor(_), :report(_, _)) => fail Rejection.denied
   }
 }
 

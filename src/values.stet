@@ -9,6 +9,14 @@ pub type Place = (Name, Name)
 pub type Registered = Int where 0 <= it <= 100_000_000
 pub type Rank = Int where 1 <= it <= 1_000  // 1 is the most trusted.
 
+pub const max_candidates = 32
+
+// This goes far past any registration, so that a count with extra digits is held and not refused.
+pub type Votes = Int where 0 <= it <= 999_999_999_999
+
+// Each candidate's votes, in the order that the editors listed the candidates.
+pub type Counts = List<Votes> where it.size <= max_candidates
+
 fn is_name(text: Str) -> Bool {
   1 <= text.size <= 32 and text.bytes.all(c => c is 'a'..='z' | '0'..='9' | '-')
 }

@@ -1,0 +1,25 @@
+// What one source has said about one precinct.
+import ./values { Counts, Name }
+
+// Each precinct numbers its reports from 1.
+pub type ReportId = distinct Int
+
+pub type HoldReason = | over_registration
+
+pub type Status =
+  | accepted          // It can be chosen.
+  | held(HoldReason)  // It waits for an editor.
+
+pub data Report { id: ReportId, source: Name, counts: Counts, status: Status }
+
+pub fn Report.ballots(self) -> Int { @counts.sum() }
+
+// Whether the report is fit to be counted.
+pub fn Report.stands(self) -> Bool { @status is :accepted }
+
+pub fn Status.describe(self) -> Text {
+  match self {
+    :accepted => "accepted"
+    :held(reason) => "held:{reason.name}"
+  }
+}
