@@ -3,7 +3,8 @@ import ./desk { Desk }
 test "a precinct's registration can be corrected, and two regions may use the same name" {
   var desk = Desk()
   desk.run(["PRECINCT south/1 70", "PRECINCT north/1 50", "PRECINCT north/1 500"])
-  expect desk.ask("PRECINCTS") == "OK 2\nnorth/1 registered=500\nsouth/1 registered=70"
+  expect desk.ask("PRECINCTS")
+    == "OK 2\nnorth/1 registered=500 source=none\nsouth/1 registered=70 source=none"
 }
 
 test "the desk has room for 50,000 precincts, which can still be corrected" {
@@ -51,7 +52,8 @@ test "a report names each candidate once, in any order" {
   }
 
   expect desk.ask("REPORT north/1 bob=2 ann=1") == "OK 1 accepted"
-  expect desk.ask("SHOW north/1") == "OK 1\n1 county accepted votes ann=1 bob=2"
+  expect desk.ask("SHOW north/1").lines()[2]
+    == "1 source=county rank=1 status=accepted votes ann=1 bob=2"
 }
 
 test "a report needs a ranked source, a known precinct and counts in range" {

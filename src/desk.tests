@@ -34,6 +34,22 @@ pub fn Desk.run(edit self, lines: [Str]) {
   for line in lines { expect @ask(line) == "OK" }
 }
 
+// Returns the value of `name=value` in the first line of a listing.
+pub fn Desk.field(edit self, request: Str, name: Str) -> Text {
+  reply = @ask(request)
+  reply.lines()[1].words().filter_map(word => word.strip_prefix("{name}=")).first()
+    else panic("no {name}")
+}
+
+// Returns the source whose report is chosen for north/1.
+pub fn Desk.chosen(edit self) -> Text { @field("SHOW north/1", "source") }
+
+// Returns the id and status of each report on north/1.
+pub fn Desk.statuses(edit self) -> Text {
+  reports = @state.precinct(("north", "1")).reports
+  reports.map(report => "{Int(report.id)} {report.status.describe()}").join(", ")
+}
+
 fn respond(edit state: State, line: Str, source: Name) -> Text {
   match protocol.parse(line) {
     :report(place, votes) => commands.report(edit state, source, place, votes)

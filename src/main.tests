@@ -39,7 +39,7 @@ test "confirmed writes survive a power failure" {
     power_loss()
     start([])
     sign_in("eve")
-    expect send("eve", "PRECINCTS") == "OK 1\nnorth/1 registered=500"
+    expect send("eve", "PRECINCTS") == "OK 1\nnorth/1 registered=500 source=none"
   })
 }
 

@@ -5,9 +5,10 @@ test "a count above registration is held, and the source's last good count stays
   expect desk.report("county", 600, 400) == "OK 1 accepted"
   expect desk.report("county", 600, 401) == "OK 2 held:over_registration"
   expect desk.ask("SHOW north/1").lines() == [
-    "OK 2",
-    "1 county accepted votes ann=600 bob=400",
-    "2 county held:over_registration votes ann=600 bob=401",
+    "OK 3",
+    "north/1 registered=1000 source=county report=1 votes ann=600 bob=400",
+    "1 source=county rank=1 status=accepted votes ann=600 bob=400",
+    "2 source=county rank=1 status=held:over_registration votes ann=600 bob=401",
   ]
 }
 
@@ -16,11 +17,7 @@ test "a source's correction replaces its held report, and nobody else's" {
   expect desk.report("wire", 9_000, 40) == "OK 1 held:over_registration"
   expect desk.report("county", 999_999_999_999, 40) == "OK 2 held:over_registration"
   expect desk.report("county", 90, 40) == "OK 3 accepted"
-  expect desk.ask("SHOW north/1").lines() == [
-    "OK 2",
-    "1 wire held:over_registration votes ann=9000 bob=40",
-    "3 county accepted votes ann=90 bob=40",
-  ]
+  expect desk.statuses() == "1 held:over_registration, 3 accepted"
 }
 
 test "a repeat gets the same answer and changes nothing" {

@@ -1,4 +1,6 @@
 // The requests that read. Each reply comes from the State as it was at one moment.
+import ./choice
+import ./precincts { Precinct }
 import ./protocol { Query }
 import ./state { State }
 import ./values { Name, Place, place_text }
@@ -17,17 +19,28 @@ fn list_precincts(state: State, after: Place?) -> Text {
   var lines = List<Text>()
   for row in state.precincts.all().after(after) {
     if lines.size == page_size { return listing(lines, has_more: true) }
-    lines.push("{place_text(row.key())} registered={row.value().registered}")
+    lines.push(precinct_line(state, row.key(), row.value()))
   }
 
   listing(lines)
 }
 
 fn show(state: State, place: Place) -> Text {
-  listing(state.precinct(place).reports.map(report => {
-    votes = votes_text(state.candidates, report.counts)
-    "{Int(report.id)} {report.source} {report.status.describe()} {votes}"
-  }))
+  precinct = state.precinct(place)
+  var lines: List<Text> = [precinct_line(state, place, precinct)]
+  for report in precinct.reports {
+    rank = state.ranking.rank_of(report.source).map(number => "{number}") else "none"
+    about = "source={report.source} rank={rank} status={report.status.describe()}"
+    lines.push("{Int(report.id)} {about} {votes_text(state.candidates, report.counts)}")
+  }
+
+  listing(lines)
+}
+
+fn precinct_line(state: State, place: Place, precinct: Precinct) -> Text {
+  start = "{place_text(place)} registered={precinct.registered}"
+  chosen = choice.choose(precinct.reports, state.ranking) else return "{start} source=none"
+  "{start} source={chosen.source} report={Int(chosen.id)} {votes_text(state.candidates, chosen.counts)}"
 }
 
 fn votes_text(candidates: [Name], counts: [Int]) -> Text {
