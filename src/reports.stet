@@ -4,7 +4,11 @@ import ./values { Counts, Name }
 // Each precinct numbers its reports from 1.
 pub type ReportId = distinct Int
 
-pub type HoldReason = | over_registration
+pub type HoldReason =
+  | over_registration  // It has more ballots than the precinct has voters.
+  | swapped            // Two candidates seem to have each other's votes.
+  | decrease           // A candidate has fewer votes than this source gave them before.
+  | jump               // One count seems to have an extra digit.
 
 pub type Status =
   | accepted          // It can be chosen.

@@ -73,7 +73,7 @@ pub fn State.file(edit self, source: Name, place: Place, votes: [(Name, Votes)])
   @check_open()
   counts = @in_ballot_order(votes)
   edit precinct = @precincts.get_to_edit(place) else fail Rejection.missing
-  precinct.file(source, counts)
+  precinct.file(source, counts, @ranking)
 }
 
 fn State.in_ballot_order(self, votes: [(Name, Votes)]) -> Counts {

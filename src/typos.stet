@@ -1,0 +1,58 @@
+// Compares two cumulative counts of one precinct, to find likely typos. The thresholds are
+// judgment calls: a false alarm costs an editor a look, and loses nothing.
+import ./values { Counts }
+
+const min_votes_for_reversal = 50  // Below this, chance alone often turns a lead around.
+const min_votes_for_jump = 20
+const jump_factor = 5
+
+// Whether `later` could be `earlier` with more ballots counted.
+pub fn could_follow(later: Counts, earlier: Counts) -> Bool {
+  require later.size == earlier.size
+
+  every at in 0..later.size { later[at] >= earlier[at] }
+}
+
+// Whether both could be true, at different times of the night.
+pub fn agree(first: Counts, second: Counts) -> Bool {
+  could_follow(first, second) or could_follow(second, first)
+}
+
+pub fn looks_swapped(counts: Counts, known: Counts) -> Bool {
+  conflicts = not agree(counts, known)
+  for second in 0..counts.size {
+    for first in 0..second {
+      if conflicts and agree(with_swap(counts, first, second), known) { return true }
+
+      // A large batch can hide a swap, since both counts still rise.
+      if is_reversal(counts, known, first, second) { return true }
+      if is_reversal(counts, known, second, first) { return true }
+    }
+  }
+
+  false
+}
+
+fn with_swap(take counts: Counts, first: Int, second: Int) -> Counts {
+  counts.swap(first, second)
+  counts
+}
+
+fn is_reversal(counts: Counts, known: Counts, was_ahead: Int, was_behind: Int) -> Bool {
+  is_well_ahead(known, was_ahead, was_behind) and is_well_ahead(counts, was_behind, was_ahead)
+}
+
+// Whether one candidate leads the other by at least three to two.
+fn is_well_ahead(counts: Counts, leader: Int, rival: Int) -> Bool {
+  counts[leader] + counts[rival] >= min_votes_for_reversal
+    and 2 * counts[leader] >= 3 * counts[rival]
+}
+
+// Whether one count leapt, as it does with an extra digit, while the rest didn't even double.
+pub fn has_jump(counts: Counts, known: Counts) -> Bool {
+  any at in 0..counts.size {
+    known[at] >= min_votes_for_jump
+      and counts[at] >= jump_factor * known[at]
+      and counts.sum() - counts[at] < 2 * (known.sum() - known[at])
+  }
+}
