@@ -4,6 +4,8 @@ import ./ranks { Ranking }
 import ./reports { Report }
 
 pub fn choose(reports: [Report], ranking: Ranking) -> Report? {
+  if reports.first_where(report => report.status is :final) is some(final) { return final }
+
   var best: Report? = none
   for report in reports {
     if not is_eligible(report, ranking) { continue }

@@ -7,9 +7,14 @@ import ./values { Name, Place, Votes }
 pub fn run(edit state: State, command: Command) {
   match command {
     :set_precinct(place, registered) => state.set_precinct(place, registered)
+    :drop(place) => state.drop_precinct(place)
     :open(candidates) => state.open(candidates)
     :rank(source, rank) => state.ranking.set(source, rank)
     :unrank(source) => state.ranking.remove(source)
+    :accept(place, id) => state.precinct_to_edit(place).accept(id)
+    :reject(place, id) => state.precinct_to_edit(place).reject(id)
+    :mark_final(place, id) => state.precinct_to_edit(place).mark_final(id)
+    :reopen(place) => state.precinct_to_edit(place).reopen()
   }
 }
 

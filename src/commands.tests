@@ -62,3 +62,12 @@ test "a report needs a ranked source, a known precinct and counts in range" {
   expect desk.report("county", 1, 2, "north/2") == "ERR missing"
   expect desk.report("county", each(-1, 1_000_000_000_000), 2) == "ERR bad_number"
 }
+
+test "a precinct can be dropped once none of its reports could count" {
+  var desk = Desk.opened()
+  _ = desk.report("county", 60, 40)
+  expect desk.ask("DROP north/1") == "ERR in_use"
+  desk.run(["REJECT north/1 1", "DROP north/1"])
+  expect desk.ask("PRECINCTS") == "OK 0"
+  expect desk.ask(each("DROP north/1", "REOPEN north/1", "SHOW north/1")) == "ERR missing"
+}

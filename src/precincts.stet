@@ -2,11 +2,13 @@
 import server/store
 import ./choice
 import ./ranks { Ranking }
+import ./rejection { Rejection }
 import ./reports { HoldReason, Report, ReportId, Status }
 import ./typos
 import ./values { Counts, Name, Registered }
 
-// A source keeps two reports here at most: the one that stands, and a later one that doesn't.
+// Each source has at most one report here that stands. Its held reports last until its next one,
+// and its rejected ones are kept, so that a feed can't undo a rejection by repeating itself.
 pub type Precinct {
   pub readonly registered: Registered,
   pub readonly reports: List<Report> = [],
@@ -21,6 +23,10 @@ pub Precinct is store.Row
 
 pub fn Precinct.new(registered: Registered) -> Precinct { Precinct { registered } }
 
+fn Precinct.final_report(self) -> read Report? {
+  @reports.first_where(report => report.status is :final)
+}
+
 // A report that's above the new registration is held. One that now fits still waits for an editor.
 pub fn Precinct.set_registered(edit self, registered: Registered) {
   for edit report in @reports {
@@ -31,6 +37,8 @@ pub fn Precinct.set_registered(edit self, registered: Registered) {
 
   @registered = registered
 }
+
+// ## What sources do
 
 // Takes a source's cumulative counts, and returns the report that has them.
 pub fn Precinct.file(edit self, source: Name, counts: Counts, ranking: Ranking) -> Report {
@@ -45,13 +53,19 @@ pub fn Precinct.file(edit self, source: Name, counts: Counts, ranking: Ranking) 
   report = Report { id: ReportId(@reports_filed), source, counts, status }
 
   // The source's last good count stays in place until there's a better one.
-  @reports.retain(kept => kept.source != source or (kept.stands() and not report.stands()))
+  @reports.retain(kept => {
+    kept.source != source or kept.status is :rejected or (kept.stands() and not report.stands())
+  })
+
   @reports.push(report)
   report
 }
 
 fn Precinct.reason_to_hold(self, source: Name, counts: Counts, ranking: Ranking) -> HoldReason? {
   if counts.sum() > @registered { return :over_registration }
+  if @final_report() is some(final) and not typos.could_follow(final.counts, counts) {
+    return :after_final
+  }
 
   own = @reports.first_where(kept => kept.source == source and kept.stands())
   chosen = choice.choose(@reports, ranking)
@@ -62,4 +76,40 @@ fn Precinct.reason_to_hold(self, source: Name, counts: Counts, ranking: Ranking)
   if own is some(earlier) and not typos.could_follow(counts, earlier.counts) { return :decrease }
   if baselines.any(known => typos.has_jump(counts, known)) { return :jump }
   none
+}
+
+// ## What editors do
+
+pub fn Precinct.accept(edit self, id: ReportId) {
+  if not @reports[@position_of(id)].stands() { @make_stand(id, :accepted) }
+}
+
+pub fn Precinct.mark_final(edit self, id: ReportId) {
+  if @reports[@position_of(id)].status is not :final { @make_stand(id, :final) }
+}
+
+pub fn Precinct.reject(edit self, id: ReportId) {
+  at = @position_of(id)
+  @reports[at].status = :rejected
+}
+
+pub fn Precinct.reopen(edit self) {
+  for edit report in @reports {
+    if report.status is :final { report.status = :accepted }
+  }
+}
+
+// Puts a report in place of the one that stands for its source.
+fn Precinct.make_stand(edit self, id: ReportId, status: Status) {
+  at = @position_of(id)
+  if @reports[at].ballots() > @registered { fail Rejection.too_many }
+  if @final_report() is not none { fail Rejection.final }
+
+  source = @reports[at].source
+  @reports[at].status = status
+  @reports.retain(kept => kept.id == id or kept.source != source or not kept.stands())
+}
+
+fn Precinct.position_of(self, id: ReportId) -> Int {
+  @reports.find_where(report => report.id == id) else fail Rejection.gone
 }

@@ -36,3 +36,64 @@ test "lowering the registration holds a count that no longer fits, and raising i
   desk.run(["PRECINCT north/1 99", "PRECINCT north/1 1000"])
   expect desk.report("county", 60, 40) == "OK 1 held:over_registration"
 }
+
+test "an accepted report replaces its source's earlier one" {
+  var desk = Desk.opened()
+  _ = desk.report("wire", 6, 4)
+  _ = desk.report("county", 60, 40)
+  _ = desk.report("county", 40, 60)
+  desk.run(["ACCEPT north/1 3", "ACCEPT north/1 3"])
+  expect desk.statuses() == "1 accepted, 3 accepted"
+  expect desk.field("SHOW north/1", "report") == "3"
+}
+
+test "a count above registration can be accepted only once the registration is raised" {
+  var desk = Desk.opened()
+  _ = desk.report("county", 600, 401)
+  decision = each("ACCEPT north/1 1", "FINAL north/1 1")
+  expect desk.ask(decision) == "ERR too_many"
+  desk.run(["PRECINCT north/1 1001", decision])
+  expect desk.chosen() == "county"
+}
+
+test "a decision about a report that has been replaced is refused" {
+  var desk = Desk.opened()
+  _ = desk.report("county", 60, 40)
+  _ = desk.report("county", 70, 50)
+  expect desk.ask("{each("ACCEPT", "REJECT", "FINAL")} north/1 1") == "ERR gone"
+}
+
+test "a rejected report gives way to the next source, and stays rejected until an editor relents" {
+  var desk = Desk.opened()
+  _ = desk.report("wire", 60, 40)
+  _ = desk.report("county", 160, 40)
+  desk.run(["REJECT north/1 2"])
+  expect desk.chosen() == "wire"
+  expect desk.report("county", 61, 40) == "OK 3 accepted"
+  expect desk.report("county", 160, 40) == "OK 2 rejected"
+  desk.run(["ACCEPT north/1 2"])
+  expect desk.statuses() == "1 accepted, 2 accepted"
+}
+
+test "a final report overrules the ranking until the precinct is reopened" {
+  var desk = Desk.opened()
+  _ = desk.report("county", 30, 20)
+  _ = desk.report("wire", 60, 40)
+  desk.run(["FINAL north/1 2", "FINAL north/1 2", "ACCEPT north/1 2", "UNRANK wire"])
+  expect desk.chosen() == "wire"
+  expect desk.ask("FINAL north/1 1") == "ERR final"
+  desk.run(["REOPEN north/1"])
+  expect desk.chosen() == "county"
+}
+
+test "no source can replace a final report" {
+  var desk = Desk.opened()
+  _ = desk.report("wire", 60, 40)
+  desk.run(["FINAL north/1 1"])
+  expect desk.report("wire", 59, 40) == "OK 2 held:decrease"
+  expect desk.report("wire", 61, 40) == "OK 3 held:after_final"
+  expect desk.report("county", 61, 40) == "OK 4 held:after_final"
+  expect desk.report("county", 30, 20) == "OK 5 accepted"
+  expect desk.ask("ACCEPT north/1 3") == "ERR final"
+  expect desk.field("SHOW north/1", "report") == "1"
+}

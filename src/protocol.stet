@@ -1,5 +1,6 @@
 // Parses a line into a request. README.md lists the commands.
 import ./rejection { Rejection }
+import ./reports { ReportId }
 import ./values { Name, Place, Rank, Registered, Votes }
 
 pub type Request =
@@ -11,9 +12,14 @@ pub type Query = precincts(after: Place?) | sources | show(place: Place)
 
 pub type Command =
   | set_precinct(place: Place, registered: Registered)
+  | drop(place: Place)
   | open(candidates: List<Name>)
   | rank(source: Name, rank: Rank)
   | unrank(source: Name)
+  | accept(place: Place, id: ReportId)
+  | reject(place: Place, id: ReportId)
+  | mark_final(place: Place, id: ReportId)
+  | reopen(place: Place)
 
 // Returns the token in a connection's first line.
 pub fn parse_sign_in(line: [u8]) -> Text {
@@ -30,8 +36,13 @@ pub fn parse(line: [u8]) -> Request {
     ["OPEN", ..] => :command(:open(words[1..].map(parse_name)))
     ["PRECINCT", place, registered] =>
       :command(:set_precinct(parse_place(place), parse_registered(registered)))
+    ["DROP", place] => :command(:drop(parse_place(place)))
     ["RANK", source, rank] => :command(:rank(parse_name(source), parse_rank(rank)))
     ["UNRANK", source] => :command(:unrank(parse_name(source)))
+    ["ACCEPT", place, id] => :command(:accept(parse_place(place), parse_id(id)))
+    ["REJECT", place, id] => :command(:reject(parse_place(place), parse_id(id)))
+    ["FINAL", place, id] => :command(:mark_final(parse_place(place), parse_id(id)))
+    ["REOPEN", place] => :command(:reopen(parse_place(place)))
     ["SHOW", place] => :query(:show(parse_place(place)))
     ["SOURCES"] => :query(:sources)
     ["PRECINCTS"] => :query(:precincts(none))
@@ -42,7 +53,8 @@ pub fn parse(line: [u8]) -> Request {
 }
 
 fn is_command(word: Str) -> Bool {
-  word is "REPORT" | "PRECINCT" | "RANK" | "UNRANK" | "SHOW" | "SOURCES" | "PRECINCTS"
+  word is "REPORT" | "PRECINCT" | "DROP" | "RANK" | "UNRANK" | "ACCEPT" | "REJECT" | "FINAL"
+    | "REOPEN" | "SHOW" | "SOURCES" | "PRECINCTS"
 }
 
 fn parse_name(word: Str) -> Name { Name.of(word) else fail Rejection.bad_name }
@@ -53,6 +65,8 @@ fn parse_place(word: Str) -> Place {
 }
 
 fn parse_number(word: Str) -> Int { word.parse_digits(10) else fail Rejection.bad_number }
+
+fn parse_id(word: Str) -> ReportId { ReportId(parse_number(word)) }
 
 fn parse_registered(word: Str) -> Registered {
   Registered.of(parse_number(word)) else fail Rejection.bad_number

@@ -13,5 +13,8 @@ pub table Rejection | explanation: Str {
   counts            | "give name=votes for every candidate, once each"
   not_open          | "the editors haven't opened the count"
   in_use            | "there are reports that depend on it"
+  gone              | "there's no such report, or its source has replaced it"
+  too_many          | "that's above registration, which has to be raised first"
+  final             | "the precinct has a final report, so REOPEN it first"
   full              | "the desk has no room for another"
 }

@@ -46,6 +46,15 @@ pub fn State.set_precinct(edit self, place: Place, registered: Registered) {
   @precincts.insert(place, Precinct(registered))
 }
 
+// Removes a precinct that was added by mistake.
+pub fn State.drop_precinct(edit self, place: Place) {
+  if @precinct(place).reports.any(report => report.status is not :rejected) {
+    fail Rejection.in_use
+  }
+
+  @precincts.remove(place)
+}
+
 // Names the candidates, and starts taking reports. It can be redone until the first one arrives.
 pub fn State.open(edit self, candidates: [Name]) {
   if not (2 <= candidates.size <= values.max_candidates) { fail Rejection.ballot }
@@ -66,6 +75,11 @@ pub fn State.check_open(self) {
 
 pub fn State.precinct(self, place: Place) -> Precinct {
   @precincts.get(place) else fail Rejection.missing
+}
+
+pub fn State.precinct_to_edit(edit self, place: Place) -> edit Precinct fails Rejection {
+  edit precinct = @precincts.get_to_edit(place) else fail Rejection.missing
+  precinct
 }
 
 pub fn State.file(edit self, source: Name, place: Place, votes: [(Name, Votes)]) -> Report {

@@ -64,8 +64,9 @@ fn respond(client: Client, request: Request) -> Text {
     // A read runs in a task of its own, so that a long one doesn't hold up other clients.
     (:editor(_), :query(query)) =>
       store.read_state(database.state(), state => queries.run(state, query))
-    (:editor(_), :command(command)) => {
+    (:editor(name), :command(command)) => {
       database.change(rules.no_caller(), (state, _) => commands.run(edit state, command))
+      Log.line("editor {name}: {command}")
       "OK"
     }
     (:source(name), :report(place, votes)) => database.change(

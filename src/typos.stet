@@ -22,7 +22,7 @@ pub fn looks_swapped(counts: Counts, known: Counts) -> Bool {
   conflicts = not agree(counts, known)
   for second in 0..counts.size {
     for first in 0..second {
-      if conflicts and agree(with_swap(counts, first, second), known) { return true }
+      if conflicts and agree(with_swap(copy counts, first, second), known) { return true }
 
       // A large batch can hide a swap, since both counts still rise.
       if is_reversal(counts, known, first, second) { return true }
