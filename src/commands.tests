@@ -3,8 +3,11 @@ import ./desk { Desk }
 test "a precinct's registration can be corrected, and two regions may use the same name" {
   var desk = Desk()
   desk.run(["PRECINCT south/1 70", "PRECINCT north/1 50", "PRECINCT north/1 500"])
-  expect desk.ask("PRECINCTS")
-    == "OK 2\nnorth/1 registered=500 source=none\nsouth/1 registered=70 source=none"
+  expect desk.ask("PRECINCTS").lines() == [
+    "OK 2",
+    "north/1 registered=500 counted=0 outstanding=500 dispute=none source=none",
+    "south/1 registered=70 counted=0 outstanding=70 dispute=none source=none",
+  ]
 }
 
 test "the desk has room for 50,000 precincts, which can still be corrected" {

@@ -39,7 +39,8 @@ test "confirmed writes survive a power failure" {
     power_loss()
     start([])
     sign_in("eve")
-    expect send("eve", "PRECINCTS") == "OK 1\nnorth/1 registered=500 source=none"
+    expect send("eve", "PRECINCTS")
+      == "OK 1\nnorth/1 registered=500 counted=0 outstanding=500 dispute=none source=none"
   })
 }
 

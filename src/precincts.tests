@@ -6,7 +6,8 @@ test "a count above registration is held, and the source's last good count stays
   expect desk.report("county", 600, 401) == "OK 2 held:over_registration"
   expect desk.ask("SHOW north/1").lines() == [
     "OK 3",
-    "north/1 registered=1000 source=county report=1 votes ann=600 bob=400",
+    "north/1 registered=1000 counted=1000 outstanding=0 dispute=held "
+      + "source=county report=1 status=accepted votes ann=600 bob=400",
     "1 source=county rank=1 status=accepted votes ann=600 bob=400",
     "2 source=county rank=1 status=held:over_registration votes ann=600 bob=401",
   ]

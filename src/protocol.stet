@@ -8,7 +8,7 @@ pub type Request =
   | command(Command)
   | report(place: Place, votes: List<(Name, Votes)>)
 
-pub type Query = precincts(after: Place?) | sources | show(place: Place)
+pub type Query = precincts(after: Place?) | disputes(after: Place?) | sources | show(place: Place)
 
 pub type Command =
   | set_precinct(place: Place, registered: Registered)
@@ -47,6 +47,8 @@ pub fn parse(line: [u8]) -> Request {
     ["SOURCES"] => :query(:sources)
     ["PRECINCTS"] => :query(:precincts(none))
     ["PRECINCTS", after] => :query(:precincts(parse_place(after)))
+    ["DISPUTES"] => :query(:disputes(none))
+    ["DISPUTES", after] => :query(:disputes(parse_place(after)))
     [word, ..] if is_command(word) => fail Rejection.args
     else => fail Rejection.unknown
   }
@@ -54,7 +56,7 @@ pub fn parse(line: [u8]) -> Request {
 
 fn is_command(word: Str) -> Bool {
   word is "REPORT" | "PRECINCT" | "DROP" | "RANK" | "UNRANK" | "ACCEPT" | "REJECT" | "FINAL"
-    | "REOPEN" | "SHOW" | "SOURCES" | "PRECINCTS"
+    | "REOPEN" | "SHOW" | "SOURCES" | "PRECINCTS" | "DISPUTES"
 }
 
 fn parse_name(word: Str) -> Name { Name.of(word) else fail Rejection.bad_name }

@@ -1,7 +1,6 @@
 // The requests that read. Each reply comes from the State as it was at one moment.
-import ./choice
-import ./precincts { Precinct }
 import ./protocol { Query }
+import ./standings { Standing }
 import ./state { State }
 import ./values { Name, Place, place_text }
 
@@ -9,17 +8,20 @@ const page_size = 500
 
 pub fn run(state: State, query: Query) -> Text {
   match query {
-    :precincts(after) => list_precincts(state, after)
+    :precincts(after) => list_precincts(state, after, _ => true)
+    :disputes(after) => list_precincts(state, after, standing => standing.dispute is not none)
     :show(place) => show(state, place)
     :sources => listing(state.ranking.best_first().map(((rank, name)) => "{name} rank={rank}"))
   }
 }
 
-fn list_precincts(state: State, after: Place?) -> Text {
+fn list_precincts(state: State, after: Place?, is_wanted: fn(Standing) -> Bool) -> Text {
   var lines = List<Text>()
   for row in state.precincts.all().after(after) {
+    standing = Standing(row.value(), state.ranking)
+    if not is_wanted(standing) { continue }
     if lines.size == page_size { return listing(lines, has_more: true) }
-    lines.push(precinct_line(state, row.key(), row.value()))
+    lines.push(precinct_line(state.candidates, row.key(), standing))
   }
 
   listing(lines)
@@ -27,7 +29,9 @@ fn list_precincts(state: State, after: Place?) -> Text {
 
 fn show(state: State, place: Place) -> Text {
   precinct = state.precinct(place)
-  var lines: List<Text> = [precinct_line(state, place, precinct)]
+  var lines: List<Text> = [
+    precinct_line(state.candidates, place, Standing(precinct, state.ranking)),
+  ]
   for report in precinct.reports {
     rank = state.ranking.rank_of(report.source).map(number => "{number}") else "none"
     about = "source={report.source} rank={rank} status={report.status.describe()}"
@@ -37,10 +41,12 @@ fn show(state: State, place: Place) -> Text {
   listing(lines)
 }
 
-fn precinct_line(state: State, place: Place, precinct: Precinct) -> Text {
-  start = "{place_text(place)} registered={precinct.registered}"
-  chosen = choice.choose(precinct.reports, state.ranking) else return "{start} source=none"
-  "{start} source={chosen.source} report={Int(chosen.id)} {votes_text(state.candidates, chosen.counts)}"
+fn precinct_line(candidates: [Name], place: Place, standing: Standing) -> Text {
+  var line = "{place_text(place)} registered={standing.registered} counted={standing.counted()}"
+  line.add(" outstanding={standing.outstanding()} dispute={standing.dispute?.name else "none"}")
+  chosen = standing.chosen else return "{line} source=none"
+  line.add(" source={chosen.source} report={Int(chosen.id)} status={chosen.status.describe()}")
+  "{line} {votes_text(candidates, chosen.counts)}"
 }
 
 fn votes_text(candidates: [Name], counts: [Int]) -> Text {

@@ -10,3 +10,16 @@ test "a long listing comes in pages" {
   expect desk.ask("PRECINCTS north/499").starts_with("OK 1\nnorth/500 ")
   expect desk.ask("PRECINCTS north/000").starts_with("OK 500\nnorth/001 ")
 }
+
+test "disputes come in pages too, which skip the other precincts" {
+  var desk = Desk.opened()
+  for i in 0..=1_000 {
+    place = "east/{i.zero_pad(4)}"
+    desk.run(["PRECINCT {place} 9"])
+    _ = desk.report("wire", if i % 2 == 0 { 10 } else { 9 }, 0, place)
+  }
+
+  expect desk.ask("DISPUTES").starts_with("OK 500 more\neast/0000 ")
+  expect desk.ask("DISPUTES east/0000").starts_with("OK 500\neast/0002 ")
+  expect desk.ask("DISPUTES east/0998").starts_with("OK 1\neast/1000 ")
+}

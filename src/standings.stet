@@ -1,0 +1,53 @@
+// Where one precinct stands: what it adds to the totals, and how much of that could still change.
+import ./choice
+import ./precincts { Precinct }
+import ./ranks { Ranking }
+import ./reports { Report }
+import ./typos
+import ./values { Registered }
+
+pub type Dispute =
+  | held      // A report is waiting for an editor.
+  | conflict  // A report that stands can't be true if the chosen one is.
+
+pub type Standing {
+  pub readonly registered: Registered,
+  pub readonly chosen: Report?,
+  pub readonly dispute: Dispute?,
+}
+
+pub fn Standing.new(precinct: Precinct, ranking: Ranking) -> Standing {
+  chosen = choice.choose(precinct.reports, ranking)
+  dispute = find_dispute(precinct.reports, chosen, ranking)
+  Standing { registered: precinct.registered, chosen, dispute }
+}
+
+fn find_dispute(reports: [Report], chosen: Report?, ranking: Ranking) -> Dispute? {
+  var dispute: Dispute? = none
+  for report in reports {
+    if ranking.rank_of(report.source) is none { continue }
+    if report.status is :held(_) { return :held }
+    if report.stands() and chosen is some(counted) and contradicts(report, counted) {
+      dispute = :conflict
+    }
+  }
+
+  dispute
+}
+
+fn contradicts(report: Report, chosen: Report) -> Bool {
+  if chosen.status is :final { return not typos.could_follow(chosen.counts, report.counts) }
+  not typos.agree(chosen.counts, report.counts)
+}
+
+pub fn Standing.counted(self) -> Int { @chosen?.ballots() else 0 }
+
+// A dispute may mean that the editor closed the precinct too soon, so it doesn't count as closed.
+pub fn Standing.is_closed(self) -> Bool {
+  @chosen is some(report) and report.status is :final and @dispute is none
+}
+
+// The most ballots that could remain.
+pub fn Standing.outstanding(self) -> Int {
+  if @is_closed() { 0 } else { @registered - @counted() }
+}

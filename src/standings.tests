@@ -1,0 +1,65 @@
+import ./desk { Desk }
+
+fn Desk.dispute(edit self) -> Text { @field("SHOW north/1", "dispute") }
+
+fn Desk.outstanding(edit self) -> Text { @field("SHOW north/1", "outstanding") }
+
+test "every registered voter is outstanding until counted, or until an editor closes the precinct" {
+  var desk = Desk.opened()
+  expect desk.outstanding() == "1000"
+  _ = desk.report("county", 60, 40)
+  expect desk.outstanding() == "900"
+  desk.run(["FINAL north/1 1"])
+  expect desk.outstanding() == "0"
+  desk.run(["REOPEN north/1"])
+  expect desk.outstanding() == "900"
+}
+
+test "sources that are only ahead of or behind the chosen one don't dispute it" {
+  var desk = Desk.opened()
+  _ = desk.report("county", 60, 40)
+  _ = desk.report("wire", 90, 40)
+  _ = desk.report("rita", 30, 20)
+  expect desk.ask("DISPUTES") == "OK 0"
+}
+
+test "counts that can't both be true are disputed, until a source catches up or is ruled out" {
+  var desk = Desk.opened()
+  desk.run(["PRECINCT north/2 10"])
+  _ = desk.report("county", 60, 40)
+  expect desk.report("wire", 59, 45) == "OK 2 accepted"
+  expect desk.ask("DISPUTES").lines() == [
+    "OK 1",
+    "north/1 registered=1000 counted=100 outstanding=900 dispute=conflict "
+      + "source=county report=1 status=accepted votes ann=60 bob=40",
+  ]
+
+  _ = desk.ask(each("REPORT north/1 ann=70 bob=45", "REJECT north/1 2", "UNRANK wire"))
+  expect desk.ask("DISPUTES") == "OK 0"
+}
+
+test "a held report is a dispute, even with nothing to compare it with" {
+  var desk = Desk.opened()
+  _ = desk.report("wire", 6_000, 40)
+  expect desk.dispute() == "held"
+  desk.run([each("REJECT north/1 1", "UNRANK wire")])
+  expect desk.dispute() == "none"
+}
+
+test "more ballots than the final report has make the rest outstanding again, in either order" {
+  var desk = Desk.opened()
+  _ = desk.report("county", 60, 40)
+  if each(true, false) {
+    desk.run(["FINAL north/1 1"])
+    _ = desk.report("wire", 70, 40)
+    expect desk.dispute() == "held"
+  } else {
+    _ = desk.report("wire", 70, 40)
+    desk.run(["FINAL north/1 1"])
+    expect desk.dispute() == "conflict"
+  }
+
+  expect desk.outstanding() == "900"
+  desk.run(["REJECT north/1 2"])
+  expect desk.outstanding() == "0"
+}
