@@ -8,7 +8,13 @@ pub type Request =
   | command(Command)
   | report(place: Place, votes: List<(Name, Votes)>)
 
-pub type Query = precincts(after: Place?) | disputes(after: Place?) | sources | show(place: Place)
+pub type Query =
+  | precincts(after: Place?)
+  | disputes(after: Place?)
+  | sources
+  | total(region: Name?)
+  | regions(after: Name?)
+  | show(place: Place)
 
 pub type Command =
   | set_precinct(place: Place, registered: Registered)
@@ -43,6 +49,10 @@ pub fn parse(line: [u8]) -> Request {
     ["REJECT", place, id] => :command(:reject(parse_place(place), parse_id(id)))
     ["FINAL", place, id] => :command(:mark_final(parse_place(place), parse_id(id)))
     ["REOPEN", place] => :command(:reopen(parse_place(place)))
+    ["TOTAL"] => :query(:total(none))
+    ["TOTAL", region] => :query(:total(parse_name(region)))
+    ["REGIONS"] => :query(:regions(none))
+    ["REGIONS", after] => :query(:regions(parse_name(after)))
     ["SHOW", place] => :query(:show(parse_place(place)))
     ["SOURCES"] => :query(:sources)
     ["PRECINCTS"] => :query(:precincts(none))
@@ -56,7 +66,7 @@ pub fn parse(line: [u8]) -> Request {
 
 fn is_command(word: Str) -> Bool {
   word is "REPORT" | "PRECINCT" | "DROP" | "RANK" | "UNRANK" | "ACCEPT" | "REJECT" | "FINAL"
-    | "REOPEN" | "SHOW" | "SOURCES" | "PRECINCTS" | "DISPUTES"
+    | "REOPEN" | "SHOW" | "SOURCES" | "PRECINCTS" | "DISPUTES" | "TOTAL" | "REGIONS"
 }
 
 fn parse_name(word: Str) -> Name { Name.of(word) else fail Rejection.bad_name }

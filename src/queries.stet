@@ -1,7 +1,9 @@
 // The requests that read. Each reply comes from the State as it was at one moment.
 import ./protocol { Query }
+import ./rejection { Rejection }
 import ./standings { Standing }
 import ./state { State }
+import ./totals
 import ./values { Name, Place, place_text }
 
 const page_size = 500
@@ -10,9 +12,36 @@ pub fn run(state: State, query: Query) -> Text {
   match query {
     :precincts(after) => list_precincts(state, after, _ => true)
     :disputes(after) => list_precincts(state, after, standing => standing.dispute is not none)
+    :total(region) => {
+      state.check_open()
+      listing([total_line(state, region)])
+    }
+    :regions(after) => list_regions(state, after)
     :show(place) => show(state, place)
     :sources => listing(state.ranking.best_first().map(((rank, name)) => "{name} rank={rank}"))
   }
+}
+
+fn list_regions(state: State, after: Name?) -> Text {
+  state.check_open()
+  var lines = List<Text>(), next = state.region_after(after)
+  while next is some(region) {
+    if lines.size == page_size { return listing(lines, has_more: true) }
+    lines.push(total_line(state, region))
+    next = state.region_after(region)
+  }
+
+  listing(lines)
+}
+
+fn total_line(state: State, region: Name?) -> Text {
+  total = totals.add_up(state.standings_in(region), state.candidates.size)
+  if total.precincts == 0 and region is not none { fail Rejection.missing }
+
+  var line: Text = if region is some(name) { name } else { "*" }
+  line.add(" precincts={total.precincts} reporting={total.reporting} closed={total.closed}")
+  line.add(" disputed={total.disputed} counted={total.votes.sum()} outstanding={total.outstanding}")
+  "{line} {votes_text(state.candidates, total.votes)}"
 }
 
 fn list_precincts(state: State, after: Place?, is_wanted: fn(Standing) -> Bool) -> Text {

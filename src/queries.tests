@@ -23,3 +23,15 @@ test "disputes come in pages too, which skip the other precincts" {
   expect desk.ask("DISPUTES east/0000").starts_with("OK 500\neast/0002 ")
   expect desk.ask("DISPUTES east/0998").starts_with("OK 1\neast/1000 ")
 }
+
+test "regions come in pages" {
+  var desk = Desk()
+  desk.run(["OPEN ann bob"])
+  for i in 0..=500 {
+    desk.run(["PRECINCT r{i.zero_pad(3)}/1 9", "PRECINCT r{i.zero_pad(3)}/2 9"])
+  }
+
+  expect desk.ask("REGIONS").starts_with("OK 500 more\nr000 precincts=2 ")
+  expect desk.ask("REGIONS r000").starts_with("OK 500\nr001 precincts=2 ")
+  expect desk.ask("REGIONS r499").starts_with("OK 1\nr500 precincts=2 ")
+}

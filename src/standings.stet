@@ -42,6 +42,10 @@ fn contradicts(report: Report, chosen: Report) -> Bool {
 
 pub fn Standing.counted(self) -> Int { @chosen?.ballots() else 0 }
 
+pub fn Standing.votes_for(self, candidate: Size) -> Int {
+  if @chosen is some(report) { report.counts[candidate] } else { 0 }
+}
+
 // A dispute may mean that the editor closed the precinct too soon, so it doesn't count as closed.
 pub fn Standing.is_closed(self) -> Bool {
   @chosen is some(report) and report.status is :final and @dispute is none

@@ -5,6 +5,7 @@ import ./precincts { Precinct }
 import ./ranks { Ranking }
 import ./rejection { Rejection }
 import ./reports { Report }
+import ./standings { Standing }
 import ./values { Counts, Name, Place, Registered, Votes }
 
 const max_precincts = 50_000
@@ -97,4 +98,18 @@ fn State.in_ballot_order(self, votes: [(Name, Votes)]) -> Counts {
     (_, count) = votes.first_where(((name, _)) => name == candidate) else fail Rejection.counts
     count
   })
+}
+
+// ## Regions
+
+// With no region, this covers the whole election.
+pub fn State.standings_in(self, region: Name?) -> List<Standing> {
+  rows = if region is some(name) { @precincts.all().under(name) } else { @precincts.all() }
+  rows.map(row => Standing(row.value(), @ranking))
+}
+
+// A region exists for as long as it has a precinct.
+pub fn State.region_after(self, region: Name?) -> Name? {
+  var later = if region is some(name) { @precincts.all().after(name) } else { @precincts.all() }
+  (try later.next()).key().0
 }

@@ -1,0 +1,38 @@
+import ./desk { Desk }
+
+fn two_regions() -> Desk {
+  var desk = Desk.opened()
+  desk.run(["PRECINCT north/2 300", "PRECINCT north-east/1 200", "PRECINCT north-east/2 50"])
+  _ = desk.report("wire", 90, 60)
+  _ = desk.report("county", 60, 40)
+  _ = desk.report("wire", 7, 100, "north/2")
+  _ = desk.report("rita", 20, 3, "north-east/1")
+  _ = desk.report("rita", 50, 1, "north-east/2")
+  desk.run(["FINAL north/2 1"])
+  desk
+}
+
+test "a total has one report from each precinct, and none that's held" {
+  var desk = two_regions()
+  total = desk.ask("TOTAL")
+  expect total.starts_with("OK 1\n* precincts=4 reporting=3 closed=1 disputed=1 counted=230 ")
+  expect total.ends_with(" votes ann=87 bob=143")
+  expect desk.field("TOTAL", "outstanding") == "{900 + 0 + 177 + 50}"
+}
+
+test "a region's total has only its own precincts" {
+  var desk = two_regions()
+  north = desk.ask("TOTAL north").trim_prefix("OK 1\n")
+  north_east = desk.ask("TOTAL north-east").trim_prefix("OK 1\n")
+  expect north.starts_with("north precincts=2 ") and north.ends_with(" votes ann=67 bob=140")
+  expect north_east.starts_with("north-east precincts=2 ") and north_east.ends_with(" ann=20 bob=3")
+  expect desk.ask("REGIONS") == "OK 2\n{north}\n{north_east}"
+  expect desk.ask("REGIONS north") == "OK 1\n{north_east}"
+  expect desk.ask("TOTAL nor") == "ERR missing"
+}
+
+test "there are no totals until the count is opened" {
+  var desk = Desk()
+  desk.run(["PRECINCT north/1 5"])
+  expect desk.ask(each("TOTAL", "TOTAL north", "REGIONS")) == "ERR not_open"
+}
