@@ -1,4 +1,5 @@
 // The requests that read. Each reply comes from the State as it was at one moment.
+import ./leads
 import ./protocol { Query }
 import ./rejection { Rejection }
 import ./standings { Standing }
@@ -38,9 +39,15 @@ fn total_line(state: State, region: Name?) -> Text {
   total = totals.add_up(state.standings_in(region), state.candidates.size)
   if total.precincts == 0 and region is not none { fail Rejection.missing }
 
+  lead = leads.judge(total)
+  leader: Text = if lead.verdict is :tied { "*" } else { state.candidates[lead.leader] }
+
   var line: Text = if region is some(name) { name } else { "*" }
   line.add(" precincts={total.precincts} reporting={total.reporting} closed={total.closed}")
   line.add(" disputed={total.disputed} counted={total.votes.sum()} outstanding={total.outstanding}")
+  line.add(
+    " at_stake={total.at_stake} leader={leader} lead={lead.margin} verdict={lead.verdict.name}"
+  )
   "{line} {votes_text(state.candidates, total.votes)}"
 }
 

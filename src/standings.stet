@@ -14,12 +14,20 @@ pub type Standing {
   pub readonly registered: Registered,
   pub readonly chosen: Report?,
   pub readonly dispute: Dispute?,
+  pub readonly largest_held: Int,  // the most ballots in any report that waits for an editor
 }
 
 pub fn Standing.new(precinct: Precinct, ranking: Ranking) -> Standing {
   chosen = choice.choose(precinct.reports, ranking)
   dispute = find_dispute(precinct.reports, chosen, ranking)
-  Standing { registered: precinct.registered, chosen, dispute }
+  var largest_held = 0
+  for report in precinct.reports {
+    if report.status is :held(_) and ranking.rank_of(report.source) is not none {
+      largest_held = max(largest_held, report.ballots())
+    }
+  }
+
+  Standing { registered: precinct.registered, chosen, dispute, largest_held }
 }
 
 fn find_dispute(reports: [Report], chosen: Report?, ranking: Ranking) -> Dispute? {
@@ -54,4 +62,11 @@ pub fn Standing.is_closed(self) -> Bool {
 // The most ballots that could remain.
 pub fn Standing.outstanding(self) -> Int {
   if @is_closed() { 0 } else { @registered - @counted() }
+}
+
+// How far a dispute could move a lead, on top of the outstanding ballots. A counted vote that goes
+// to a rival moves it by two. And if a held count is above registration, it may be the registration
+// that's wrong.
+pub fn Standing.at_stake(self) -> Int {
+  if @dispute is none { 0 } else { 2 * @counted() + max(@largest_held - @registered, 0) }
 }
