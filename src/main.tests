@@ -1,5 +1,8 @@
 // These tests run the real main on a simulated network, disk and clock.
-import server/scenarios { checkpoint, close, power_loss, send_sigterm, start, wait, write_bytes }
+import tasks
+import server/scenarios {
+  set_disk_fault, checkpoint, close, power_loss, send_sigterm, start, wait, write_bytes,
+}
 
 with scenarios
 
@@ -30,17 +33,134 @@ fn send(connection: Str, request: Str) -> Text {
   write_bytes(connection, "{request}\n", 10s).bytes().utf8_lossy().trim_end()
 }
 
+// Opens the count, with the editor Eve and both sources signed in.
+fn open_desk() {
+  for name in ["eve", "county", "wire"] { sign_in(name) }
+
+  for request in ["PRECINCT north/1 500", "RANK county 1", "RANK wire 2", "OPEN ann bob"] {
+    expect send("eve", request) == "OK"
+  }
+}
+
+// Returns the votes in the election's total, as a second editor sees them.
+fn read_votes() -> Text {
+  sign_in("ed")
+  reply = send("ed", "TOTAL")
+  close("ed")
+  reply.cut_text(" votes ").1 else panic("there's no total")
+}
+
 test "confirmed writes survive a power failure" {
   with_server(() => {
-    sign_in("eve")
-    expect send("eve", "PRECINCT north/1 500") == "OK"
+    open_desk()
+    expect send("county", "REPORT north/1 ann=30 bob=20") == "OK 1 accepted"
+    expect send("wire", "REPORT north/1 ann=60 bob=40") == "OK 2 accepted"
+    expect send("county", "REPORT north/1 ann=600 bob=40") == "OK 3 held:over_registration"
+    expect send("eve", "FINAL north/1 2") == "OK"
 
-    close("eve")
     power_loss()
     start([])
-    sign_in("eve")
-    expect send("eve", "PRECINCTS")
-      == "OK 1\nnorth/1 registered=500 counted=0 outstanding=500 dispute=none source=none"
+    sign_in("ed")
+    expect send("ed", "SHOW north/1").lines() == [
+      "OK 4",
+      "north/1 registered=500 counted=100 outstanding=400 dispute=held "
+        + "source=wire report=2 status=final votes ann=60 bob=40",
+      "1 source=county rank=1 status=accepted votes ann=30 bob=20",
+      "2 source=wire rank=2 status=final votes ann=60 bob=40",
+      "3 source=county rank=1 status=held:over_registration votes ann=600 bob=40",
+    ]
+  })
+}
+
+// This runs many times, each with a different fault inside `simulate`.
+test "whatever fails, a confirmed report is kept, and a retry is counted once" {
+  with_server(() => {
+    open_desk()
+    expect send("county", "REPORT north/1 ann=30 bob=20") == "OK 1 accepted"
+    reply = simulate(() => send("county", "REPORT north/1 ann=60 bob=40"))
+
+    votes = read_votes()
+    expect votes == "ann=60 bob=40" or (votes == "ann=30 bob=20" and not reply.starts_with("OK"))
+
+    expect send("retry", "AUTH {token("county")}") == "OK source county"
+    expect send("retry", "REPORT north/1 ann=60 bob=40") == "OK 2 accepted"
+    expect read_votes() == "ann=60 bob=40"
+  })
+}
+
+test "a report that can't be saved isn't counted" {
+  with_server(() => {
+    open_desk()
+    set_disk_fault(:full)
+    expect send("county", "REPORT north/1 ann=60 bob=40").starts_with("ERR down ")
+    expect read_votes() == "ann=0 bob=0"
+  })
+}
+
+test "a report that's cut off in the middle of a number isn't counted" {
+  with_server(() => {
+    open_desk()
+    expect write_bytes("county", "REPORT north/1 ann=60 bob=4", 1s).bytes() == ""
+    close("county")
+    expect read_votes() == "ann=0 bob=0"
+  })
+}
+
+test "when two sources report at once, both are kept and only the better is counted" {
+  with_server(() => {
+    open_desk()
+    (county, wire) = simulate(
+      only: [],
+      () => tasks.all(
+        () => send("county", "REPORT north/1 ann=30 bob=20"),
+        () => send("wire", "REPORT north/1 ann=60 bob=40"),
+      ),
+    )
+    expect [county, wire].sorted() == ["OK 1 accepted", "OK 2 accepted"]
+    expect read_votes() == "ann=30 bob=20"
+  })
+}
+
+test "an editor who races a source never finalizes a report that they haven't seen" {
+  with_server(() => {
+    open_desk()
+    expect send("county", "REPORT north/1 ann=30 bob=20") == "OK 1 accepted"
+    (decision, report) = simulate(
+      only: [],
+      () => tasks.all(
+        () => send("eve", "FINAL north/1 1"),
+        () => send("county", "REPORT north/1 ann=60 bob=40"),
+      ),
+    )
+    if decision == "OK" {
+      expect report == "OK 2 held:after_final" and read_votes() == "ann=30 bob=20"
+    } else {
+      expect decision.starts_with("ERR gone ")
+      expect report == "OK 2 accepted" and read_votes() == "ann=60 bob=40"
+    }
+  })
+}
+
+test "a count is held if the registration drops below it at the same moment" {
+  with_server(() => {
+    open_desk()
+    _ = simulate(
+      only: [],
+      () => tasks.all(
+        () => send("eve", "PRECINCT north/1 99"),
+        () => send("county", "REPORT north/1 ann=60 bob=40"),
+      ),
+    )
+    expect read_votes() == "ann=0 bob=0"
+    expect send("eve", "DISPUTES").contains(" dispute=held ")
+  })
+}
+
+test "a source that loses its rank is refused on the connection that it has open" {
+  with_server(() => {
+    open_desk()
+    expect send("eve", "UNRANK wire") == "OK"
+    expect send("wire", "REPORT north/1 ann=60 bob=40").starts_with("ERR unranked ")
   })
 }
 
