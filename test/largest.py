@@ -1,0 +1,138 @@
+#!/usr/bin/env python3
+"""Runs the largest election through the built server: 50,000 precincts, 32 candidates and 1,000
+sources, all with the longest names. Then kills it, and checks that the totals come back.
+
+The test runner sets PROGRAM and PORT.
+"""
+import os
+import socket
+import subprocess
+import time
+from concurrent.futures import ThreadPoolExecutor
+
+PORT = int(os.environ["PORT"])
+CLIENTS = 100
+REGISTERED = 100_000_000
+
+
+def name(prefix, number):
+    return f"{prefix}{number:031}"
+
+
+PLACES = [f"{name('r', i // 50)}/{name('p', i)}" for i in range(50_000)]
+CANDIDATES = [name("c", i) for i in range(32)]
+SOURCES = [name("s", i) for i in range(1_000)]
+
+
+def token(client):
+    return f"{client}-0123456789abcdef"
+
+
+def start_server():
+    environment = dict(
+        os.environ,
+        EDITOR_TOKENS=f"eve:{token('eve')}",
+        SOURCE_TOKENS=",".join(f"{source}:{token(source)}" for source in SOURCES),
+    )
+    with open("server.log", "a") as log:
+        server = subprocess.Popen(
+            [os.environ["PROGRAM"], "--listen", f"127.0.0.1:{PORT}"],
+            env=environment, stdout=subprocess.PIPE, stderr=log,
+        )
+    assert server.stdout.readline().startswith(b"listening on"), "the server didn't start"
+    return server
+
+
+class Client:
+    def __init__(self, who):
+        self.stream = socket.create_connection(("127.0.0.1", PORT), timeout=60).makefile("rw")
+        assert self.send(f"AUTH {token(who)}").startswith("OK ")
+
+    def send(self, request):
+        self.stream.write(request + "\n")
+        self.stream.flush()
+        return self.stream.readline().rstrip("\n")
+
+    def listing(self, command):
+        """Returns every line of a listing, from all of its pages."""
+        lines, request = [], command
+        while True:
+            header = self.send(request).split()
+            assert header[0] == "OK", header
+            lines += [self.stream.readline().rstrip("\n") for _ in range(int(header[1]))]
+            if header[2:] != ["more"]:
+                return lines
+            request = f"{command} {lines[-1].split()[0]}"
+
+
+def timed(label, work):
+    began = time.monotonic()
+    result = work()
+    print(f"{label}: {time.monotonic() - began:.2f} s", flush=True)
+    return result
+
+
+def at_once(work):
+    with ThreadPoolExecutor(CLIENTS) as pool:
+        list(pool.map(work, range(CLIENTS)))
+
+
+def votes_text(counts):
+    return " ".join(f"{candidate}={votes}" for candidate, votes in zip(CANDIDATES, counts))
+
+
+def counts_of(precinct):
+    return [3_000_000 + precinct * candidate % 1_009 for candidate in range(32)]
+
+
+def set_up(share):
+    editor = Client("eve")
+    for place in PLACES[share::CLIENTS]:
+        assert editor.send(f"PRECINCT {place} {REGISTERED}") == "OK"
+    for source in SOURCES[share::CLIENTS]:
+        assert editor.send(f"RANK {source} 1") == "OK"
+
+
+def report(share):
+    source = Client(SOURCES[share])
+    for i in range(share, len(PLACES), CLIENTS):
+        assert source.send(f"REPORT {PLACES[i]} {votes_text(counts_of(i))}") == "OK 1 accepted"
+
+
+def crowd_one_precinct(share):
+    for source in SOURCES[share::CLIENTS]:
+        reply = Client(source).send(f"REPORT {PLACES[0]} {votes_text([999_999_999_999] * 32)}")
+        assert reply.endswith(" held:over_registration"), reply
+
+
+def check_total(editor):
+    [line] = timed("TOTAL", lambda: editor.listing("TOTAL"))
+    sums = [sum(column) for column in zip(*map(counts_of, range(len(PLACES))))]
+    assert line.endswith(f" votes {votes_text(sums)}"), line
+    assert f" outstanding={REGISTERED * len(PLACES) - sum(sums)} " in line, line
+
+
+server = start_server()
+try:
+    timed("setting up", lambda: at_once(set_up))
+    eve = Client("eve")
+    assert eve.send("PRECINCT one/more 1").startswith("ERR full ")
+    assert eve.send(f"OPEN {' '.join(CANDIDATES)}") == "OK"
+    timed("50,000 reports", lambda: at_once(report))
+    timed("1,000 reports on one precinct", lambda: at_once(crowd_one_precinct))
+
+    check_total(eve)
+    timed("TOTAL from 100 editors", lambda: at_once(lambda _: Client("eve").listing("TOTAL")))
+    sizes = {"REGIONS": 1_000, "PRECINCTS": 50_000, "DISPUTES": 1, "SOURCES": 1_000}
+    sizes[f"SHOW {PLACES[0]}"] = 1_002
+    for command, size in sizes.items():
+        assert len(timed(command.split()[0], lambda: eve.listing(command))) == size, command
+
+    server.kill()
+    server.wait()
+    server = timed("restart", start_server)
+    check_total(Client("eve"))
+    server.terminate()
+    assert server.wait(20) == 0, "the server didn't stop cleanly"
+finally:
+    server.kill()
