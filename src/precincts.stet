@@ -16,7 +16,7 @@ pub type Precinct {
 }
   // No report that can be counted is above registration.
   claim every report in @reports {
-    if report.stands() { report.counts.sum() <= @registered }
+    if report.status is :accepted | :final { report.counts.sum() <= @registered }
   }
 
 pub Precinct is store.Row
@@ -42,6 +42,20 @@ pub fn Precinct.set_registered(edit self, registered: Registered) {
 
 // Takes a source's cumulative counts, and returns the report that has them.
 pub fn Precinct.file(edit self, source: Name, counts: Counts, ranking: Ranking) -> Report {
+  claim result.source == source and result.counts == counts and @reports.has(result)
+
+  // A count above registration is held, unless an editor has already rejected it.
+  claim if counts.sum() > @registered { result.status is :held(_) | :rejected }
+  claim if result.status is :rejected | :final { (old @reports).has(result) }
+
+  // A source can't alter another's reports, or undo a rejection.
+  claim every report in old @reports {
+    if report.source != source or report.status is :rejected { @reports.has(report) }
+  }
+
+  // Nor can it free a report that's held, since every other report is as it was.
+  claim every report in @reports { report == result or (old @reports).has(report) }
+
   // Feeds repeat themselves and clients retry, so a repeat changes nothing.
   if @reports.first_where(kept => kept.source == source and kept.counts == counts) is some(repeat) {
     return repeat
