@@ -1,4 +1,5 @@
 // Decides whether a lead can still change.
+import ./standings { Standing }
 import ./totals { Totals }
 
 pub type Verdict =
@@ -13,13 +14,28 @@ pub data Lead { leader: Size, margin: Int, verdict: Verdict }
 pub fn judge(total: Totals) -> Lead {
   require total.votes.size >= 2
 
-  leader = total.votes.find_max_by(votes => votes) else panic("there are candidates")
-  var runner_up_votes = 0
-  for at, votes in total.votes {
-    if at != leader { runner_up_votes = max(runner_up_votes, votes) }
+  // The margin is the leader's lead over the nearest rival.
+  claim result.leader < total.votes.size
+  claim every rival in 0..total.votes.size {
+    rival == result.leader or total.votes[result.leader] - total.votes[rival] >= result.margin
   }
 
-  margin = total.votes[leader] - runner_up_votes
+  claim any rival in 0..total.votes.size {
+    rival != result.leader and total.votes[result.leader] - total.votes[rival] == result.margin
+  }
+
+  // A lead is out of reach only when it exceeds every ballot that could remain, and always when it
+  // exceeds those and what's at stake.
+  claim if result.verdict is :out_of_reach { result.margin > total.outstanding }
+  claim (result.verdict is :out_of_reach) == (result.margin > total.outstanding + total.at_stake)
+
+  leader = total.votes.find_max_by(votes => votes) else panic("there are candidates")
+  var runner_up = if leader == 0 { 1 } else { 0 }
+  for at, votes in total.votes {
+    if at != leader and votes > total.votes[runner_up] { runner_up = at }
+  }
+
+  margin = total.votes[leader] - total.votes[runner_up]
   Lead { leader, margin, verdict: verdict_on(margin, total) }
 }
 
@@ -28,4 +44,65 @@ fn verdict_on(margin: Int, total: Totals) -> Verdict {
   if margin <= total.outstanding { return :in_reach }
   if margin <= total.outstanding + total.at_stake { return :disputed }
   :out_of_reach
+}
+
+// ## The harm that a verdict must never do
+
+// One way that a precinct's count could end, for the leader and for one rival.
+pub data Ending { standing: Standing, leader_votes: Size, rival_votes: Size }
+
+spec fn is_possible(ending: Ending, leader: Int, rival: Int) -> Bool {
+  standing = ending.standing
+
+  // In a disputed precinct, any count at all may turn out to be the true one.
+  if standing.dispute is not none {
+    return ending.leader_votes + ending.rival_votes
+      <= max(standing.registered, standing.largest_held)
+  }
+
+  // Elsewhere, counted votes stay put, and the ballots that remain may go to anyone.
+  leader_gain = ending.leader_votes - standing.chosen_votes(leader)
+  rival_gain = ending.rival_votes - standing.chosen_votes(rival)
+  leader_gain >= 0 and rival_gain >= 0 and leader_gain + rival_gain <= standing.could_remain()
+}
+
+// However the night ends, a candidate whose lead was labeled out of reach beats every rival.
+pub proof fn no_call_is_overturned(endings: [Ending], candidate_count: Size, rival: Size) {
+  require candidate_count >= 2 and rival < candidate_count
+
+  claim if judge(
+    totals.add_up(endings.map(ending => ending.standing), candidate_count)
+  ) returns lead {
+    if lead.verdict is :out_of_reach
+        and rival != lead.leader
+        and endings.all(ending => is_possible(ending, lead.leader, rival)) {
+      endings.sum(ending => ending.leader_votes) > endings.sum(ending => ending.rival_votes)
+    }
+  }
+
+  if judge(totals.add_up(endings.map(ending => ending.standing), candidate_count)) returns lead {
+    if endings.all(ending => is_possible(ending, lead.leader, rival)) {
+      losses_add_up(endings, lead.leader, rival)
+    }
+  }
+}
+
+// The least that the leader can end up ahead by in some precincts, or if it's negative, behind.
+spec fn worst_margin(standings: [Standing], leader: Int, rival: Int) -> Int {
+  standings.sum(standing => standing.chosen_votes(leader))
+    - standings.sum(standing => standing.chosen_votes(rival))
+    - standings.sum(standing => standing.could_remain())
+    - standings.sum(standing => standing.at_stake())
+}
+
+proof fn losses_add_up(endings: [Ending], leader: Size, rival: Size) {
+  require endings.all(ending => is_possible(ending, leader, rival))
+
+  claim endings.sum(ending => ending.leader_votes) - endings.sum(ending => ending.rival_votes)
+    >= worst_margin(endings.map(ending => ending.standing), leader, rival)
+
+  if endings.last() is some(last) {
+    prove last.standing.chosen_votes(leader) <= last.standing.counted()
+    losses_add_up(endings[..endings.size - 1], leader, rival)
+  }
 }

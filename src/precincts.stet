@@ -53,7 +53,11 @@ pub fn Precinct.file(edit self, source: Name, counts: Counts, ranking: Ranking) 
     if report.source != source or report.status is :rejected { @reports.has(report) }
   }
 
-  // Nor can it free a report that's held, since every other report is as it was.
+  // Nor can it free a report that's held, either by repeating it or by sending another.
+  claim if (old @reports).any(kept => kept.source == source and kept.counts == counts) {
+    @reports == old @reports
+  }
+
   claim every report in @reports { report == result or (old @reports).has(report) }
 
   // Feeds repeat themselves and clients retry, so a repeat changes nothing.

@@ -14,10 +14,24 @@ pub type Standing {
   pub readonly registered: Registered,
   pub readonly chosen: Report?,
   pub readonly dispute: Dispute?,
-  pub readonly largest_held: Int,  // the most ballots in any report that waits for an editor
+  pub readonly largest_held: Size,  // the most ballots in any report that waits for an editor
 }
+  // What a precinct adds to the totals is never held or rejected, and is within its registration.
+  claim if @chosen is some(report) {
+    report.status is :accepted | :final and report.counts.sum() <= @registered
+  }
 
 pub fn Standing.new(precinct: Precinct, ranking: Ranking) -> Standing {
+  claim result.registered == precinct.registered
+  claim result.chosen == choice.choose(precinct.reports, ranking)
+
+  // No held report from a ranked source is overlooked.
+  claim every report in precinct.reports {
+    if report.status is :held(_) and ranking.rank_of(report.source) is not none {
+      result.dispute is not none and report.counts.sum() <= result.largest_held
+    }
+  }
+
   chosen = choice.choose(precinct.reports, ranking)
   dispute = find_dispute(precinct.reports, chosen, ranking)
   var largest_held = 0
@@ -51,6 +65,8 @@ fn contradicts(report: Report, chosen: Report) -> Bool {
 pub fn Standing.counted(self) -> Int { @chosen?.ballots() else 0 }
 
 pub fn Standing.votes_for(self, candidate: Size) -> Int {
+  claim result == @chosen_votes(candidate)
+
   if @chosen is some(report) { report.counts[candidate] } else { 0 }
 }
 
@@ -61,6 +77,8 @@ pub fn Standing.is_closed(self) -> Bool {
 
 // The most ballots that could remain.
 pub fn Standing.outstanding(self) -> Int {
+  claim result == @could_remain() and result >= 0
+
   if @is_closed() { 0 } else { @registered - @counted() }
 }
 
@@ -69,4 +87,17 @@ pub fn Standing.outstanding(self) -> Int {
 // that's wrong.
 pub fn Standing.at_stake(self) -> Int {
   if @dispute is none { 0 } else { 2 * @counted() + max(@largest_held - @registered, 0) }
+}
+
+// ## Terms for claims
+
+pub spec fn Standing.chosen_votes(self, candidate: Int) -> Int {
+  report = @chosen else return 0
+  report.counts.get(candidate) else 0
+}
+
+// Every registered voter who isn't counted, unless an editor's final report is undisputed.
+pub spec fn Standing.could_remain(self) -> Int {
+  report = @chosen else return @registered
+  if report.status is :final and @dispute is none { 0 } else { @registered - report.counts.sum() }
 }

@@ -3,9 +3,9 @@
 import ./standings { Standing }
 
 pub data Totals {
-  votes: List<Int>,  // for each candidate
-  outstanding: Int,  // the most ballots that could remain
-  at_stake: Int,     // how much further the disputes could move a lead
+  votes: List<Size>,  // for each candidate
+  outstanding: Size,  // the most ballots that could remain
+  at_stake: Size,     // how much further the disputes could move a lead
   precincts: Int,
   reporting: Int,
   closed: Int,
@@ -13,6 +13,15 @@ pub data Totals {
 }
 
 pub fn add_up(standings: [Standing], candidate_count: Size) -> Totals {
+  // Every total is the exact sum of one chosen report per precinct.
+  claim result.votes.size == candidate_count
+  claim every at in 0..candidate_count {
+    result.votes[at] == standings.sum(standing => standing.chosen_votes(at))
+  }
+
+  claim result.outstanding == standings.sum(standing => standing.could_remain())
+  claim result.at_stake == standings.sum(standing => standing.at_stake())
+
   Totals {
     votes: List.filled_by(candidate_count, at => standings.sum(standing => standing.votes_for(at))),
     outstanding: standings.sum(standing => standing.outstanding()),
