@@ -15,3 +15,17 @@
 5. The editors' ranking decides between sources, and an editor's final report overrules it.
 6. Only editors run the desk or read it, and a source reports only under its own name.
 7. Whatever the desk has confirmed survives a crash.
+
+## Other rules that a user would notice
+- A source's new report replaces its own held ones in that precinct. An editor's decision about a report that has been replaced gets `ERR gone`.
+- Accepting a report discards its source's earlier one, so rejecting it afterward doesn't bring that back.
+- A rejected report is kept, so repeating it doesn't get it counted. An editor can still accept it.
+- Lowering a registration holds every report that no longer fits, even a final one. Raising it frees none.
+- While a precinct has a final report, no other can be accepted by an editor or made final. Rejecting the final report reopens the precinct.
+- `FINAL` doesn't settle the precinct's other reports. Any that are held, or have more votes, keep it disputed until they're rejected.
+- A total can fall, as when a better-ranked source is behind a worse one. Verdicts aren't saved, so a new precinct, a correction or a new dispute can withdraw `out_of_reach`.
+- `OPEN` can change the candidates only while the desk has no reports. Precincts can still be added after it.
+- A count of more than 12 digits is refused as malformed, and isn't held.
+- A region's verdict is about the lead within that region. Each page of a listing is from one moment, but two pages may not be.
+- The server closes a connection after a failed sign-in, a line over 4,096 bytes or `ERR down`, and after a minute's silence before sign-in or 12 hours' after it.
+- Each editor's command is written to the log, with their name.
