@@ -50,6 +50,43 @@ fn read_votes() -> Text {
   reply.cut_text(" votes ").1 else panic("there's no total")
 }
 
+// Once the county has filed report 1, these all succeed in this order, and each changes something.
+// OPEN can only do that before the first report.
+const every_command: List<Text> = [
+  "PRECINCT south/1 70",
+  "PRECINCT north/1 400",
+  "RANK rita 3",
+  "UNRANK wire",
+  "FINAL north/1 1",
+  "REOPEN north/1",
+  "REJECT north/1 1",
+  "ACCEPT north/1 1",
+  "REJECT north/1 1",
+  "DROP north/1",
+  "OPEN bob ann cy",
+]
+
+const every_query: List<Text> = [
+  "TOTAL",
+  "TOTAL north",
+  "REGIONS",
+  "REGIONS east",
+  "PRECINCTS",
+  "PRECINCTS east/1",
+  "DISPUTES",
+  "DISPUTES east/1",
+  "SHOW north/1",
+  "SOURCES",
+]
+
+// Returns all that a second editor can see.
+fn read_desk() -> Text {
+  sign_in("ed")
+  replies = every_query.map(query => send("ed", query))
+  close("ed")
+  replies.join("\n")
+}
+
 test "confirmed writes survive a power failure" {
   with_server(() => {
     open_desk()
@@ -183,12 +220,41 @@ test "a client that doesn't begin with a valid token is cut off before its next 
 
 test "a source can't run the desk or read it, and an editor can't report" {
   with_server(() => {
-    sign_in("eve")
-    expect send("eve", "REPORT north/1 ann=1 bob=2").starts_with("ERR denied ")
-    sign_in("wire")
-    for request in ["PRECINCT north/1 500", "PRECINCTS"] {
-      expect send("wire", request).starts_with("ERR denied ")
+    open_desk()
+    expect send("county", "REPORT north/1 ann=30 bob=20") == "OK 1 accepted"
+    before = read_desk()
+
+    for request in every_command + every_query {
+      expect send("county", request) == "ERR denied that isn't for your kind of token"
     }
+
+    expect send("eve", "REPORT north/1 ann=60 bob=40").starts_with("ERR denied ")
+    expect read_desk() == before
+  })
+}
+
+test "a source can't become another client by signing in again" {
+  with_server(() => {
+    open_desk()
+    expect send("wire", "AUTH {token(each("eve", "county"))}").starts_with("ERR unknown ")
+    expect send("wire", "TOTAL").starts_with("ERR denied ")
+    expect send("wire", "REPORT north/1 ann=60 bob=40") == "OK 1 accepted"
+    expect send("eve", "PRECINCTS").contains(" source=wire ")
+  })
+}
+
+test "no token is ever logged or sent back, even if it's mistyped or out of place" {
+  with_server(() => {
+    since = checkpoint()
+    open_desk()
+    replies = [
+      send("stranger", "AUTH {token("eve")}x"),
+      send("another", "AUTH {token("eve")} please"),
+      send("eve", "AUTH {token("eve")}"),
+      send("wire", token("wire")),
+      read_desk(),
+    ]
+    expect not (replies + since.log_lines()).any(text => text.contains(token("")))
   })
 }
 
