@@ -3,6 +3,7 @@ import tasks
 import server/scenarios {
   set_disk_fault, checkpoint, close, power_loss, send_sigterm, start, wait, write_bytes,
 }
+import ./desk { Desk }
 
 with scenarios
 
@@ -33,13 +34,13 @@ fn send(connection: Str, request: Str) -> Text {
   write_bytes(connection, "{request}\n", 10s).bytes().utf8_lossy().trim_end()
 }
 
+const opening: List<Text> = ["PRECINCT north/1 500", "RANK county 1", "RANK wire 2", "OPEN ann bob"]
+
 // Opens the count, with the editor Eve and both sources signed in.
 fn open_desk() {
   for name in ["eve", "county", "wire"] { sign_in(name) }
 
-  for request in ["PRECINCT north/1 500", "RANK county 1", "RANK wire 2", "OPEN ann bob"] {
-    expect send("eve", request) == "OK"
-  }
+  for request in opening { expect send("eve", request) == "OK" }
 }
 
 // Returns the votes in the election's total, as a second editor sees them.
@@ -79,10 +80,14 @@ const every_query: List<Text> = [
   "SOURCES",
 ]
 
-// Returns all that a second editor can see.
+// Returns all that a second editor can see. As in `Desk.ask`, a refusal has no explanation.
 fn read_desk() -> Text {
   sign_in("ed")
-  replies = every_query.map(query => send("ed", query))
+  replies = every_query.map(query => {
+    reply = send("ed", query)
+    if reply.starts_with("ERR ") { reply.words().list()[..2].join(" ") } else { reply }
+  })
+
   close("ed")
   replies.join("\n")
 }
@@ -109,6 +114,46 @@ test "confirmed writes survive a power failure" {
   })
 }
 
+test "each of an editor's commands survives a power failure that comes right after its reply" {
+  with_server(() => {
+    open_desk()
+    expect send("county", "REPORT north/1 ann=30 bob=20") == "OK 1 accepted"
+    command_count = each(1..=every_command.size)
+    for command in every_command[..command_count - 1] { expect send("eve", command) == "OK" }
+
+    before = read_desk()
+    expect send("eve", every_command[command_count - 1]) == "OK"
+    power_loss()
+    start([])
+    expect read_desk() != before
+
+    // The same commands, with no power failure.
+    var desk = Desk()
+    desk.run(opening)
+    _ = desk.report("county", 30, 20)
+    desk.run(every_command[..command_count])
+    expect read_desk() == every_query.map(query => desk.ask(query)).join("\n")
+  })
+}
+
+test "a report isn't confirmed to a retry, or shown, while it's still on its way to the disk" {
+  with_server(() => {
+    open_desk()
+    expect send("retry", "AUTH {token("county")}") == "OK source county"
+    set_disk_fault(:slow(2s))
+    for connection in ["county", "retry"] {
+      expect write_bytes(connection, "REPORT north/1 ann=60 bob=40\n", 200ms).bytes() == ""
+    }
+
+    expect read_votes() == "ann=0 bob=0"
+    for connection in ["county", "retry"] {
+      expect write_bytes(connection, "", 10s).bytes() == "OK 1 accepted\n"
+    }
+
+    expect read_votes() == "ann=60 bob=40"
+  })
+}
+
 // This runs many times, each with a different fault inside `simulate`.
 test "whatever fails, a confirmed report is kept, and a retry is counted once" {
   with_server(() => {
@@ -129,7 +174,8 @@ test "a report that can't be saved isn't counted" {
   with_server(() => {
     open_desk()
     set_disk_fault(:full)
-    expect send("county", "REPORT north/1 ann=60 bob=40").starts_with("ERR down ")
+    reply = write_bytes("county", "REPORT north/1 ann=60 bob=40\n", 10s)
+    expect reply.bytes().starts_with("ERR down ") and reply.is_closed()
     expect read_votes() == "ann=0 bob=0"
   })
 }
@@ -264,6 +310,17 @@ test "a client that has signed in may mistype, and may be silent for hours" {
     expect send("eve", "PRECINTS") == "ERR unknown there's no such command"
     wait(3h)
     expect send("eve", "PRECINCTS\r") == "OK 0"
+  })
+}
+
+test "a connection is closed after a minute's silence before sign-in, or 12 hours' after it" {
+  with_server(() => {
+    sign_in("eve")
+    expect not write_bytes("stranger", "", 55s).is_closed()
+    expect write_bytes("stranger", "", 10s).is_closed()
+    wait(11h + 50m, jumps: 10)
+    expect not write_bytes("eve", "", 1s).is_closed()
+    expect write_bytes("eve", "", 10m).is_closed()
   })
 }
 
