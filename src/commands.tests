@@ -74,3 +74,19 @@ test "a precinct can be dropped once none of its reports could count" {
   expect desk.ask("PRECINCTS") == "OK 0"
   expect desk.ask(each("DROP north/1", "REOPEN north/1", "SHOW north/1")) == "ERR missing"
 }
+
+test "a precinct can't be dropped while a report there is held, final or from an unranked source" {
+  var desk = Desk.opened()
+  _ = desk.report("wire", 6, 4)
+  desk.run(["REJECT north/1 1"])
+  _ = desk.report("county", 60, 40)
+  desk.run([each("PRECINCT north/1 99", "FINAL north/1 2", "UNRANK county")])
+  expect desk.ask("DROP north/1") == "ERR in_use"
+}
+
+test "a count above registration can't be dropped before an editor has ruled on it" {
+  var desk = Desk.opened()
+  expect desk.report("county", 600, 401) == "OK 1 held:over_registration"
+  expect desk.ask("DROP north/1") == "ERR in_use"
+  expect desk.statuses() == "1 held:over_registration"
+}

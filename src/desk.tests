@@ -21,6 +21,22 @@ pub fn Desk.report(edit self, source: Name, ann: Int, bob: Int, place: Str = "no
   @ask("REPORT {place} ann={ann} bob={bob}", source)
 }
 
+// The same as `opened`, but with the longest ballot, whose candidates are c0 to c31.
+pub fn Desk.with_full_ballot() -> Desk {
+  var desk = Desk.opened()
+  desk.run(["OPEN {List.filled_by(32, at => "c{at}").join(" ")}"])
+  desk
+}
+
+// Reports on north/1 for the full ballot. Each of `votes` is a candidate's position and count, and
+// everyone else has 1.
+pub fn Desk.report_full_ballot(edit self, source: Name, votes: [(Int, Int)]) -> Text {
+  var counts = List.filled(32, 1)
+  for (at, count) in votes { counts[at] = count }
+
+  @ask("REPORT north/1 {List.filled_by(32, at => "c{at}={counts[at]}").join(" ")}", source)
+}
+
 // Returns the reply to a request, without the explanation of a refusal. Only a REPORT has a source.
 pub fn Desk.ask(edit self, line: Str, source: Name = "county") -> Text {
   var draft = copy @state
