@@ -15,11 +15,18 @@ pub fn choose(reports: [Report], ranking: Ranking) -> Report? {
     result is some(chosen) and chosen.status is :final
   }
 
-  // Otherwise, no source that has counted something is passed over for a worse-ranked one.
+  // Otherwise no report is passed over for a worse one, and the earliest wins a tie.
   claim if result is some(chosen) and chosen.status is not :final {
     every report in reports {
-      if may_count(report, ranking) and report.counts.sum() > 0 {
-        is_no_worse(chosen, report, ranking)
+      if may_count(report, ranking) { is_no_worse(chosen, report, ranking) }
+    }
+  }
+
+  claim if result is some(chosen) and chosen.status is not :final {
+    any at in 0..reports.size {
+      reports[at] == chosen and every earlier in 0..at {
+        not (may_count(reports[earlier], ranking)
+          and is_no_worse(reports[earlier], chosen, ranking))
       }
     }
   }
@@ -42,7 +49,7 @@ fn is_eligible(report: Report, ranking: Ranking) -> Bool {
 
 fn beats(report: Report, rival: Report, ranking: Ranking) -> Bool {
   // Feeds send zeros as the polls close, which mustn't hide a lesser source's real count.
-  if report.ballots() == 0 or rival.ballots() == 0 { return report.ballots() > rival.ballots() }
+  if (report.ballots() == 0) != (rival.ballots() == 0) { return rival.ballots() == 0 }
 
   rank = ranking.rank_of(report.source) else panic("an eligible report's source is ranked")
   rival_rank = ranking.rank_of(rival.source) else panic("an eligible report's source is ranked")
@@ -54,9 +61,11 @@ spec fn may_count(report: Report, ranking: Ranking) -> Bool {
     or (report.status is :accepted and ranking.rank_of(report.source) is not none)
 }
 
-spec fn is_no_worse(chosen: Report, other: Report, ranking: Ranking) -> Bool {
-  chosen.counts.sum() > 0
-    and ranking.rank_of(chosen.source) is some(rank)
+// A report of all zeros comes last. Apart from that, it goes by rank and then by ballots.
+spec fn is_no_worse(report: Report, other: Report, ranking: Ranking) -> Bool {
+  if report.counts.sum() > 0 and other.counts.sum() == 0 { return true }
+  if report.counts.sum() == 0 and other.counts.sum() > 0 { return false }
+  ranking.rank_of(report.source) is some(rank)
     and ranking.rank_of(other.source) is some(other_rank)
-    and (rank < other_rank or (rank == other_rank and chosen.counts.sum() >= other.counts.sum()))
+    and (rank < other_rank or (rank == other_rank and report.counts.sum() >= other.counts.sum()))
 }

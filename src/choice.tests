@@ -27,6 +27,13 @@ test "a feed's opening zeros don't hide a real count" {
   expect desk.chosen() == "wire"
 }
 
+test "the ranking decides between two reports of all zeros" {
+  var desk = Desk.opened()
+  _ = desk.report("wire", 0, 0)
+  _ = desk.report("county", 0, 0)
+  expect desk.chosen() == "county"
+}
+
 test "a held report isn't chosen, even if it's the only one" {
   var desk = Desk.opened()
   _ = desk.report("county", 6_000, 40)
