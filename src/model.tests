@@ -1,20 +1,25 @@
 // Runs random nights on the desk and on a plain model, which is written from README.md and shares
-// no code with it. The model asks the desk only whether a report looks like a typo, since
-// typos.tests covers that.
+// no code with it. The model works out every reply for itself, including which reports are held.
 import ./desk { Desk }
 import ./values
 
 type Three = Int where 0 <= it <= 2  // With so few, random steps often meet.
 type Tens = Int where 0 <= it <= 5
+type BallotSize = Int where 2 <= it <= 4
+type Position = Int where 0 <= it <= 3  // On a shorter ballot, this wraps around.
 
 // `pick` selects one of the reports that the precinct has ever had, counting back from the latest.
 type Step =
-  | report(precinct: Three, source: Three, ann: Tens, bob: Tens)
-  | report_more(precinct: Three, source: Three, ann: Three, bob: Three)
+  | report(precinct: Three, source: Three, tens: [Tens; 4])
+  | report_more(precinct: Three, source: Three, more: [Three; 4], slip: Slip?)
+  | repeat(precinct: Three, pick: Three)
   | register(precinct: Three, tens: Tens)
   | rank(source: Three, rank: Three)  // A rank of 0 removes the source.
   | decide(precinct: Three, pick: Three, decision: Decision)
   | reopen(precinct: Three)
+  | drop(precinct: Three)  // If that's allowed, the precinct is then added again.
+
+type Slip = swap(Position, Position) | extra_digit(Position) | one_short(Position)
 
 table Decision | command: Str {
   accept       | "ACCEPT"
@@ -24,45 +29,99 @@ table Decision | command: Str {
 
 const places: List<Text> = ["north/1", "north/2", "south/1"]
 const sources: List<values.Name> = ["county", "wire", "rita"]
+const names: List<Text> = ["ann", "bob", "cy", "di"]
 
 // The model never removes a report, so its id is its position plus one.
-type Mark = accepted | held | rejected | final | replaced
-data Entry { source: Int, ann: Int, bob: Int, mark: Mark }
-data Sheet { registered: Int = 60, entries: List<Entry> = [] }
-data Model { sheets: List<Sheet>, ranks: List<Int> }
+type Mark = accepted | held(Text) | rejected | final | replaced
+data Entry { id: Int, source: Int, votes: List<Int>, mark: Mark }
+data Sheet { registered: Int, entries: List<Entry> = [] }
+data Model { ballot_size: Int, sheets: List<Sheet>, ranks: List<Int> }
 
-fn Entry.total(self) -> Int { @ann + @bob }
+// ## Typos
 
-fn Entry.is_within(self, other: Entry) -> Bool { @ann <= other.ann and @bob <= other.bob }
+fn is_within(votes: [Int], other: [Int]) -> Bool {
+  every at in 0..votes.size { votes[at] <= other[at] }
+}
 
-fn Sheet.replace(edit self, source: Int, mark: Mark) {
-  for edit entry in @entries {
-    if entry.source == source and entry.mark == mark { entry.mark = :replaced }
+fn conflict(votes: [Int], other: [Int]) -> Bool {
+  not is_within(votes, other) and not is_within(other, votes)
+}
+
+fn traded(votes: [Int], a: Int, b: Int) -> List<Int> {
+  List.filled_by(votes.size, at => votes[if at == a { b } else if at == b { a } else { at }])
+}
+
+fn seems_swapped(now: [Int], was: [Int]) -> Bool {
+  any a in 0..now.size {
+    any b in 0..now.size {
+      (conflict(now, was) and not conflict(traded(now, a, b), was))
+        or (min(was[a] + was[b], now[a] + now[b]) >= 50
+          and 2 * was[a] >= 3 * was[b]
+          and 3 * now[a] <= 2 * now[b])
+    }
   }
 }
 
-fn Sheet.report(edit self, source: Int, ann: Int, bob: Int, reply: Str) {
-  repeat = @entries.find_where(entry => {
-    entry.mark != :replaced and (entry.source, entry.ann, entry.bob) == (source, ann, bob)
+fn seems_to_jump(now: [Int], was: [Int]) -> Bool {
+  any at in 0..now.size {
+    was[at] >= 20 and now[at] >= 5 * was[at] and now.sum() - now[at] < 2 * (was.sum() - was[at])
+  }
+}
+
+// ## One precinct
+
+fn Mark.text(self) -> Text {
+  match self {
+    :held(reason) => "held:{reason}"
+    else => "{self}"
+  }
+}
+
+fn Sheet.replace(edit self, source: Int, is_replaced: fn(Mark) -> Bool) {
+  for edit entry in @entries {
+    if entry.source == source and is_replaced(entry.mark) { entry.mark = :replaced }
+  }
+}
+
+fn Sheet.heard(self, ranks: [Int]) -> List<Entry> {
+  @entries.filter(entry => entry.mark == :final or ranks[entry.source] > 0)
+}
+
+// Returns the reports that could be chosen, with the best first.
+fn Sheet.usable(self, ranks: [Int]) -> List<Entry> {
+  @heard(ranks).filter(entry => entry.mark is :accepted | :final).sorted_by(entry => {
+    ballots = entry.votes.sum()
+    (entry.mark != :final, ballots == 0, ranks[entry.source], -ballots)
   })
+}
 
-  if repeat is some(at) {
-    expect reply.starts_with("OK {at + 1} {@entries[at].mark.name}")
-    return
+fn Sheet.mark_for(self, source: Int, votes: [Int], ranks: [Int]) -> Mark {
+  own = @entries.filter(entry => entry.source == source and entry.mark is :accepted | :final)
+  known = own + copy @usable(ranks).first_items(1)
+  if votes.sum() > @registered { return :held("over_registration") }
+  if @entries.any(entry => entry.mark == :final and not is_within(votes, entry.votes)) {
+    return :held("after_final")
   }
 
-  entry = Entry { source, ann, bob, mark: if reply.contains("held") { :held } else { :accepted } }
-  expect reply.starts_with("OK {@entries.size + 1} {entry.mark.name}")
-  expect reply.ends_with("over_registration") == (ann + bob > @registered)
-  for earlier in @entries {
-    is_own = earlier.source == source and earlier.mark is :accepted | :final
-    if is_own and not earlier.is_within(entry) { expect entry.mark == :held }
-    if earlier.mark == :final and not entry.is_within(earlier) { expect entry.mark == :held }
+  if known.any(entry => seems_swapped(votes, entry.votes)) { return :held("swapped") }
+  if own.any(entry => not is_within(entry.votes, votes)) { return :held("decrease") }
+  if known.any(entry => seems_to_jump(votes, entry.votes)) { return :held("jump") }
+  :accepted
+}
+
+// Returns the reply that the source should get.
+fn Sheet.report(edit self, source: Int, votes: List<Int>, ranks: [Int]) -> Text {
+  if ranks[source] == 0 { return "ERR unranked" }
+  for entry in @entries {
+    if entry.mark != :replaced and entry.source == source and entry.votes == votes {
+      return "OK {entry.id} {entry.mark.text()}"
+    }
   }
 
-  @replace(source, :held)
-  if entry.mark == :accepted { @replace(source, :accepted) }
-  @entries.push(entry)
+  mark = @mark_for(source, votes, ranks)
+  @replace(source, earlier => earlier is :held(_) or (earlier == :accepted and mark == :accepted))
+  @entries.push(Entry { id: @entries.size + 1, source, votes, mark })
+  "OK {@entries.size} {mark.text()}"
 }
 
 // Returns the reply that the editor should get.
@@ -75,31 +134,69 @@ fn Sheet.decide(edit self, at: Int, decision: Decision) -> Text {
   }
 
   if entry.mark == :final or (entry.mark == :accepted and decision == :accept) { return "OK" }
-  if entry.total() > @registered { return "ERR too_many" }
+  if entry.votes.sum() > @registered { return "ERR too_many" }
   if @entries.any(other => other.mark == :final) { return "ERR final" }
-  @replace(entry.source, :accepted)
+  @replace(entry.source, earlier => earlier == :accepted)
   @entries[at].mark = if decision == :final { :final } else { :accepted }
   "OK"
 }
 
+fn Sheet.dispute(self, ranks: [Int]) -> Text {
+  if @heard(ranks).any(entry => entry.mark is :held(_)) { return "held" }
+  usable = @usable(ranks)
+  chosen = usable.first() else return "none"
+  has_conflict = usable.any(entry => {
+    conflict(entry.votes, chosen.votes)
+      or (chosen.mark == :final and not is_within(entry.votes, chosen.votes))
+  })
+
+  if has_conflict { "conflict" } else { "none" }
+}
+
+fn Sheet.counted(self, ranks: [Int]) -> Int { @usable(ranks).first()?.votes.sum() else 0 }
+
+fn Sheet.is_closed(self, ranks: [Int]) -> Bool {
+  @entries.any(entry => entry.mark == :final) and @dispute(ranks) == "none"
+}
+
+fn Sheet.outstanding(self, ranks: [Int]) -> Int {
+  if @is_closed(ranks) { 0 } else { @registered - @counted(ranks) }
+}
+
+fn Sheet.at_stake(self, ranks: [Int]) -> Int {
+  if @dispute(ranks) == "none" { return 0 }
+  held = @heard(ranks).filter(entry => entry.mark is :held(_))
+  excess = held.map(entry => entry.votes.sum() - @registered).max() else 0
+  2 * @counted(ranks) + max(excess, 0)
+}
+
+// ## Steps
+
 fn Model.take_step(edit self, edit desk: Desk, step: Step) {
   match step {
-    :report(precinct, source, ann, bob) => @report(edit desk, precinct, source, 10 * ann, 10 * bob)
-    :report_more(precinct, source, ann, bob) => {
+    :report(precinct, source, tens) =>
+      @report(edit desk, precinct, source, List.filled_by(@ballot_size, at => 10 * tens[at]))
+    :report_more(precinct, source, more, slip) => {
       latest = @sheets[precinct].entries.last_where(entry => entry.mark is :accepted | :final)
-      @report(
-        edit desk,
-        precinct,
-        source,
-        (latest?.ann else 0) + 10 * ann,
-        (latest?.bob else 0) + bob,
-      )
+      votes = List.filled_by(@ballot_size, at => {
+        gain = if at % 2 == 0 { 10 * more[at] } else { more[at] }
+        gain + if latest is some(entry) { entry.votes[at] } else { 0 }
+      })
+
+      @report(edit desk, precinct, source, mistyped(votes, slip))
+    }
+    :repeat(precinct, pick) => {
+      entry = copy @sheets[precinct].entries.reversed().get(pick) else return
+      @report(edit desk, precinct, entry.source, entry.votes)
     }
     :register(precinct, tens) => {
-      desk.run(["PRECINCT {places[precinct]} {10 * tens}"])
-      @sheets[precinct].registered = 10 * tens
+      registered = 5 * @ballot_size * tens
+      desk.run(["PRECINCT {places[precinct]} {registered}"])
+      @sheets[precinct].registered = registered
       for edit entry in @sheets[precinct].entries {
-        if entry.mark is :accepted | :final and entry.total() > 10 * tens { entry.mark = :held }
+        if entry.mark is :accepted | :final and entry.votes.sum() > registered {
+          entry.mark = :held("over_registration")
+        }
       }
     }
     :rank(source, rank) => {
@@ -118,73 +215,110 @@ fn Model.take_step(edit self, edit desk: Desk, step: Step) {
         if entry.mark == :final { entry.mark = :accepted }
       }
     }
+    :drop(precinct) => {
+      is_free = @sheets[precinct].entries.all(entry => entry.mark is :rejected | :replaced)
+      expect desk.ask("DROP {places[precinct]}") == if is_free { "OK" } else { "ERR in_use" }
+      if not is_free { return }
+      @sheets[precinct] = Sheet { registered: 1_000 }
+      desk.run(["PRECINCT {places[precinct]} 1000"])
+    }
   }
 }
 
-fn Model.report(edit self, edit desk: Desk, precinct: Int, source: Int, ann: Int, bob: Int) {
-  reply = desk.report(sources[source], ann, bob, places[precinct])
-  if @ranks[source] == 0 {
-    expect reply == "ERR unranked"
-  } else {
-    @sheets[precinct].report(source, ann, bob, reply)
+fn mistyped(take votes: List<Int>, slip: Slip?) -> List<Int> {
+  size = votes.size
+  match slip {
+    none => {}
+    some(:swap(a, b)) => votes.swap(a % size, b % size)
+    some(:extra_digit(at)) => votes[at % size] *= 10
+    some(:one_short(at)) => votes[at % size] = max(votes[at % size] - 1, 0)
   }
+
+  votes
 }
+
+fn Model.report(edit self, edit desk: Desk, precinct: Int, source: Int, votes: List<Int>) {
+  reply = desk.ask("REPORT {places[precinct]} {votes_text(votes)}", sources[source])
+  expect reply == @sheets[precinct].report(source, votes, @ranks)
+}
+
+// ## What an editor should read
+
+fn votes_text(votes: [Int]) -> Text {
+  List.filled_by(votes.size, at => "{names[at]}={votes[at]}").join(" ")
+}
+
+fn listing(lines: [Text]) -> Text { "OK {lines.size}" + lines.map(line => "\n{line}").join("") }
 
 fn Model.total_line(self, label: Str, sheets: [Sheet]) -> Text {
-  var ann = 0, bob = 0, outstanding = 0, at_stake = 0, reporting = 0, closed = 0, disputed = 0
-  for sheet in sheets {
-    heard = sheet.entries.filter(entry => entry.mark == :final or @ranks[entry.source] > 0)
-    held = heard.filter(entry => entry.mark == :held)
-    usable = heard
-      .filter(entry => entry.mark is :accepted | :final)
-      .sorted_by(
-        entry => (entry.mark != :final, entry.total() == 0, @ranks[entry.source], -entry.total())
-      )
-    chosen = usable.first() else Entry { source: 0, ann: 0, bob: 0, mark: :replaced }
-    is_disputed = not held.is_empty() or usable.any(entry => {
-      not entry.is_within(chosen) and (chosen.mark == :final or not chosen.is_within(entry))
-    })
+  chosen = sheets.flat_map(sheet => copy sheet.usable(@ranks).first_items(1))
+  votes = List.filled_by(@ballot_size, at => chosen.sum(entry => entry.votes[at]))
+  closed = sheets.count(sheet => sheet.is_closed(@ranks))
+  disputed = sheets.count(sheet => sheet.dispute(@ranks) != "none")
+  outstanding = sheets.sum(sheet => sheet.outstanding(@ranks))
+  at_stake = sheets.sum(sheet => sheet.at_stake(@ranks))
 
-    ann += chosen.ann
-    bob += chosen.bob
-    if not usable.is_empty() { reporting += 1 }
-    if chosen.mark == :final and not is_disputed {
-      closed += 1
-    } else {
-      outstanding += sheet.registered - chosen.total()
-    }
-
-    if is_disputed {
-      disputed += 1
-      excess = held.map(entry => entry.total() - sheet.registered).max() else 0
-      at_stake += 2 * chosen.total() + max(excess, 0)
-    }
-  }
-
-  lead = (ann - bob).abs()
-  leader = if ann > bob { "ann" } else if bob > ann { "bob" } else { "*" }
+  order = List.filled_by(@ballot_size, at => at).sorted_by(at => -votes[at])
+  lead = votes[order[0]] - votes[order[1]]
+  leader = if lead > 0 { names[order[0]][..] } else { "*" }
   var verdict = if lead > 0 { "in_reach" } else { "tied" }
   if lead > outstanding { verdict = "disputed" }
   if lead > outstanding + at_stake { verdict = "out_of_reach" }
-  "{label} precincts={sheets.size} reporting={reporting} closed={closed} disputed={disputed} "
-    + "counted={ann + bob} outstanding={outstanding} at_stake={at_stake} "
-    + "leader={leader} lead={lead} verdict={verdict} votes ann={ann} bob={bob}"
+  "{label} precincts={sheets.size} reporting={chosen.size} closed={closed} disputed={disputed} "
+    + "counted={votes.sum()} outstanding={outstanding} at_stake={at_stake} "
+    + "leader={leader} lead={lead} verdict={verdict} votes {votes_text(votes)}"
 }
 
-fn check_night(steps: [Step]) {
-  var desk = Desk.opened(), model = Model { sheets: List.filled(3, Sheet {}), ranks: [1, 2, 2] }
-  for place in places { desk.run(["PRECINCT {place} 60"]) }
+fn Model.precinct_line(self, precinct: Int) -> Text {
+  sheet = @sheets[precinct]
+  line = "{places[precinct]} registered={sheet.registered} counted={sheet.counted(@ranks)} "
+    + "outstanding={sheet.outstanding(@ranks)} dispute={sheet.dispute(@ranks)}"
+  usable = sheet.usable(@ranks)
+  chosen = usable.first() else return "{line} source=none"
+  "{line} source={sources[chosen.source]} report={chosen.id} status={chosen.mark.text()} "
+    + "votes {votes_text(chosen.votes)}"
+}
+
+fn Model.report_lines(self, precinct: Int) -> List<Text> {
+  @sheets[precinct].entries.filter(entry => entry.mark != :replaced).map(entry => {
+    rank: Text = if @ranks[entry.source] > 0 { "{@ranks[entry.source]}" } else { "none" }
+    "{entry.id} source={sources[entry.source]} rank={rank} status={entry.mark.text()} "
+      + "votes {votes_text(entry.votes)}"
+  })
+}
+
+fn check_night(ballot_size: BallotSize, steps: [Step]) {
+  // The first precinct is tight enough for counts to pass its registration, and the others have
+  // room for an extra digit.
+  sheets = [30 * ballot_size, 1_000, 1_000].map(registered => Sheet { registered })
+  var desk = Desk.opened(), model = Model { ballot_size, sheets, ranks: [1, 2, 2] }
+  desk.run(["OPEN {names[..ballot_size].join(" ")}"])
+  for at, sheet in model.sheets { desk.run(["PRECINCT {places[at]} {sheet.registered}"]) }
 
   for step in steps {
     model.take_step(edit desk, step)
     north = model.total_line("north", model.sheets[..2])
     south = model.total_line("south", model.sheets[2..])
-    expect desk.ask("REGIONS") == "OK 2\n{north}\n{south}"
-    expect desk.ask("TOTAL") == "OK 1\n{model.total_line("*", model.sheets)}"
+    expect desk.ask("REGIONS") == listing([north, south])
+    expect desk.ask("TOTAL") == listing([model.total_line("*", model.sheets)])
+
+    lines = List.filled_by(places.size, at => model.precinct_line(at))
+    expect desk.ask("PRECINCTS") == listing(lines)
+    expect desk.ask("DISPUTES") == listing(lines.filter(line => not line.contains("dispute=none")))
+    for at, place in places {
+      expect desk.ask("SHOW {place}") == listing([lines[at]] + model.report_lines(at))
+    }
   }
 }
 
-test "every total agrees with the model" (steps: List<Step>) { check_night(steps) }
+test "every reply agrees with the model" (ballot_size: BallotSize, steps: List<Step>) {
+  check_night(ballot_size, steps)
+}
 
 // Generated lists tend to be short, and a precinct takes a while to gather reports.
-test "every total agrees with the model on a long night" (steps: [Step; 60]) { check_night(steps) }
+test "every reply agrees with the model on a long night" (
+  ballot_size: BallotSize,
+  steps: [Step; 60],
+) {
+  check_night(ballot_size, steps)
+}
