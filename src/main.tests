@@ -304,6 +304,50 @@ test "no token is ever logged or sent back, even if it's mistyped or out of plac
   })
 }
 
+test "each editor's command is logged, with their name" {
+  with_server(() => {
+    open_desk()
+    sign_in("ed")
+    expect send("county", "REPORT north/1 ann=30 bob=20") == "OK 1 accepted"
+    for at, command in every_command {
+      editor = if at % 2 == 0 { "eve" } else { "ed" }
+      since = checkpoint()
+      expect send(editor, command) == "OK"
+      [line] = since.log_lines()[..] else panic("{command} should log one line")
+      expect line.starts_with("editor {editor}: ")
+      arguments = command.replace("/", " ").words().list()
+      expect arguments[1..].all(argument => line.contains(argument))
+    }
+  })
+}
+
+test "a command is logged even if it's refused, or the server dies as it's saved" {
+  with_server(() => {
+    open_desk()
+    since = checkpoint()
+    expect send("eve", "FINAL north/1 7").starts_with("ERR gone ")
+    expect since.log_lines() == [
+      `editor eve: mark_final(("north", "1"), 7)`,
+      `editor eve was refused with gone: mark_final(("north", "1"), 7)`,
+    ]
+
+    set_disk_fault(:slow(2s))
+    expect write_bytes("eve", "UNRANK wire\n", 200ms).bytes() == ""
+    power_loss()
+    expect since.was_logged(`editor eve: unrank("wire")`)
+  })
+}
+
+test "the longest ballot is logged in full" {
+  with_server(() => {
+    open_desk()
+    since = checkpoint()
+    candidates = List.filled_by(32, at => "c{at.zero_pad(31)}").join(" ")
+    expect send("eve", "OPEN {candidates}") == "OK"
+    expect since.log_lines() == ["editor eve: open {candidates}"]
+  })
+}
+
 test "a client that has signed in may mistype, and may be silent for hours" {
   with_server(() => {
     sign_in("eve")

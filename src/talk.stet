@@ -7,10 +7,11 @@ import server/rules
 import server/store
 import ./access { Client }
 import ./commands
-import ./protocol { Request }
+import ./protocol { Command, Request }
 import ./queries
 import ./rejection { Rejection }
 import ./state { database }
+import ./values { Name }
 
 const max_line_size = 4_096
 
@@ -65,8 +66,7 @@ fn respond(client: Client, request: Request) -> Text {
     (:editor(_), :query(query)) =>
       store.read_state(database.state(), state => queries.run(state, query))
     (:editor(name), :command(command)) => {
-      database.change(rules.no_caller(), (state, _) => commands.run(edit state, command))
-      Log.line("editor {name}: {command}")
+      run_command(name, command)
       "OK"
     }
     (:source(name), :report(place, votes)) => database.change(
@@ -75,6 +75,28 @@ fn respond(client: Client, request: Request) -> Text {
     )
     (:source(_), :query(_) | :command(_)) | (:editor(_), :report(_, _)) => fail Rejection.denied
   }
+}
+
+// The command is logged first, since one that ends in a crash or a failure may still be saved.
+fn run_command(editor: Name, command: Command) {
+  Log.line("editor {editor}: {describe(command)}")
+  database.change(
+    rules.no_caller(),
+    (state, _) => commands.run(edit state, command),
+  ) catch Rejection(reason) {
+    Log.line("editor {editor} was refused with {reason.name}: {describe(command)}")
+    fail reason
+  }
+}
+
+fn describe(command: Command) -> LogLine {
+  :open(candidates) = command else return "{command}"
+
+  // The log cuts a value off at 1,000 bytes, and a whole ballot can be longer.
+  var line: LogLine = "open"
+  for candidate in candidates { line.add(" {candidate}") }
+
+  line
 }
 
 // The listener calls this whenever a connection ends, unless handle_connection returned normally.
