@@ -10,15 +10,21 @@ const jump_factor = 5
 pub fn could_follow(later: Counts, earlier: Counts) -> Bool {
   require later.size == earlier.size
 
+  claim result == not has_more_for_someone(earlier, later)
+
   every at in 0..later.size { later[at] >= earlier[at] }
 }
 
 // Whether both could be true, at different times of the night.
 pub fn agree(first: Counts, second: Counts) -> Bool {
+  claim result == not conflict(first, second)
+
   could_follow(first, second) or could_follow(second, first)
 }
 
 pub fn looks_swapped(counts: Counts, known: Counts) -> Bool {
+  claim result == seems_swapped(counts, known)
+
   conflicts = not agree(counts, known)
   for second in 0..counts.size {
     for first in 0..second {
@@ -50,9 +56,46 @@ fn is_well_ahead(counts: Counts, leader: Int, rival: Int) -> Bool {
 
 // Whether one count leapt, as it does with an extra digit, while the rest didn't even double.
 pub fn has_jump(counts: Counts, known: Counts) -> Bool {
+  claim if counts.size == known.size { result == seems_to_jump(counts, known) }
+
   any at in 0..counts.size {
     known[at] >= min_votes_for_jump
       and counts[at] >= jump_factor * known[at]
       and counts.sum() - counts[at] < 2 * (known.sum() - known[at])
+  }
+}
+
+// ## Terms for claims
+// These follow README.md, and share no code or constant with the functions above.
+
+pub spec fn has_more_for_someone(counts: [Int], other: [Int]) -> Bool {
+  any at in 0..min(counts.size, other.size) { counts[at] > other[at] }
+}
+
+// Each gives someone more votes than the other does.
+pub spec fn conflict(first: [Int], second: [Int]) -> Bool {
+  has_more_for_someone(first, second) and has_more_for_someone(second, first)
+}
+
+pub spec fn seems_swapped(now: [Int], was: [Int]) -> Bool {
+  any second in 0..min(now.size, was.size) {
+    any first in 0..second { pair_seems_swapped(now, was, first, second) }
+  }
+}
+
+spec fn pair_seems_swapped(now: [Int], was: [Int], a: Int, b: Int) -> Bool {
+  if not (0 <= a < b < min(now.size, was.size)) { return false }
+  traded = now.with_item_at(a, now[b]).with_item_at(b, now[a])
+  if conflict(now, was) and not conflict(traded, was) { return true }
+
+  now[a] + now[b] >= 50
+    and was[a] + was[b] >= 50
+    and ((2 * was[a] >= 3 * was[b] and 3 * now[a] <= 2 * now[b])
+      or (2 * was[b] >= 3 * was[a] and 3 * now[b] <= 2 * now[a]))
+}
+
+pub spec fn seems_to_jump(now: [Int], was: [Int]) -> Bool {
+  any at in 0..min(now.size, was.size) {
+    was[at] >= 20 and now[at] >= 5 * was[at] and now.sum() - now[at] < 2 * (was.sum() - was[at])
   }
 }
