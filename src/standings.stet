@@ -27,15 +27,32 @@ pub fn Standing.new(precinct: Precinct, ranking: Ranking) -> Standing {
 
   // No held report from a ranked source is overlooked.
   claim every report in precinct.reports {
-    if report.status is :held(_) and ranking.rank_of(report.source) is not none {
+    if waits(report, ranking) {
       result.dispute is not none and report.counts.sum() <= result.largest_held
     }
+  }
+
+  // A precinct is disputed exactly when a report waits for an editor, or contradicts the chosen
+  // one.
+  claim (result.dispute is some(:held)) == precinct.reports.any(report => waits(report, ranking))
+  claim (result.dispute is not none) == precinct.reports.any(report => {
+    waits(report, ranking) or disputes(report, result.chosen, ranking)
+  })
+
+  // What's at stake isn't overstated.
+  claim result.largest_held == 0 or any report in precinct.reports {
+    waits(report, ranking) and report.counts.sum() == result.largest_held
   }
 
   chosen = choice.choose(precinct.reports, ranking)
   dispute = find_dispute(precinct.reports, chosen, ranking)
   var largest_held = 0
-  for report in precinct.reports {
+  for at, report in precinct.reports {
+    // The prover can find this for itself, but only by a long search.
+    invariant every earlier in precinct.reports[..at] {
+      if waits(earlier, ranking) { earlier.counts.sum() <= largest_held }
+    }
+
     if report.status is :held(_) and ranking.rank_of(report.source) is not none {
       largest_held = max(largest_held, report.ballots())
     }
@@ -90,6 +107,19 @@ pub fn Standing.at_stake(self) -> Int {
 }
 
 // ## Terms for claims
+
+spec fn waits(report: Report, ranking: Ranking) -> Bool {
+  report.status is :held(_) and ranking.rank_of(report.source) is not none
+}
+
+// Whether the report stands, and can't be true if the chosen one is.
+spec fn disputes(report: Report, chosen: Report?, ranking: Ranking) -> Bool {
+  counted = chosen else return false
+  if report.status is not :accepted | :final { return false }
+  if ranking.rank_of(report.source) is none { return false }
+  typos.conflict(report.counts, counted.counts)
+    or (counted.status is :final and typos.has_more_for_someone(report.counts, counted.counts))
+}
 
 pub spec fn Standing.chosen_votes(self, candidate: Int) -> Int {
   report = @chosen else return 0
