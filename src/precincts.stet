@@ -7,8 +7,8 @@ import ./reports { HoldReason, Report, ReportId, Status }
 import ./typos
 import ./values { Counts, Name, Registered }
 
-// Each source has at most one report here that stands. Its held reports last until its next one,
-// and its rejected ones are kept, so that a feed can't undo a rejection by repeating itself.
+// A source's held reports last until its next one, and its rejected ones are kept, so that a feed
+// can't undo a rejection by repeating itself.
 pub type Precinct {
   pub readonly registered: Registered,
   pub readonly reports: List<Report> = [],
@@ -17,6 +17,29 @@ pub type Precinct {
   // No report that can be counted is above registration.
   claim every report in @reports {
     if report.status is :accepted | :final { report.counts.sum() <= @registered }
+  }
+
+  // No id is used twice, so an editor's decision can only reach the report that they saw.
+  claim every report in @reports { Int(report.id) <= @reports_filed }
+  claim every at in 1..@reports.size { Int(@reports[at - 1].id) < Int(@reports[at].id) }
+
+  // At most one report is final.
+  // allow(slow-guard): The inner loop only runs for a final report.
+  claim every later in 0..@reports.size {
+    if @reports[later].status is :final {
+      every earlier in 0..later { @reports[earlier].status is not :final }
+    }
+  }
+
+  // Each source has at most one report that stands.
+  // allow(slow-guard): Only a few sources cover a precinct, and even 1,000 take just 2 ms.
+  claim every later in 0..@reports.size {
+    if @reports[later].status is :accepted | :final {
+      every earlier in 0..later {
+        @reports[earlier].status is not :accepted | :final
+          or @reports[earlier].source != @reports[later].source
+      }
+    }
   }
 
 pub Precinct is store.Row
@@ -67,6 +90,7 @@ pub fn Precinct.file(edit self, source: Name, counts: Counts, ranking: Ranking) 
 
   hold = @reason_to_hold(source, counts, ranking)
   status: Status = if hold is some(reason) { :held(reason) } else { :accepted }
+  proof ids_keep_rising(@reports)
   @reports_filed += 1
   report = Report { id: ReportId(@reports_filed), source, counts, status }
 
@@ -75,6 +99,7 @@ pub fn Precinct.file(edit self, source: Name, counts: Counts, ranking: Ranking) 
     kept.source != source or kept.status is :rejected or (kept.stands() and not report.stands())
   })
 
+  prove ids_rise(@reports)
   @reports.push(report)
   report
 }
@@ -123,11 +148,29 @@ fn Precinct.make_stand(edit self, id: ReportId, status: Status) {
   if @reports[at].ballots() > @registered { fail Rejection.too_many }
   if @final_report() is not none { fail Rejection.final }
 
+  proof ids_keep_rising(@reports)
   source = @reports[at].source
   @reports[at].status = status
+  prove ids_rise(@reports)
   @reports.retain(kept => kept.id == id or kept.source != source or not kept.stands())
+  prove ids_rise(@reports)
 }
 
 fn Precinct.position_of(self, id: ReportId) -> Int {
   @reports.find_where(report => report.id == id) else fail Rejection.gone
+}
+
+// ## Terms for claims
+
+spec fn ids_rise(reports: [Report]) -> Bool {
+  every later in 0..reports.size {
+    every earlier in 0..later { Int(reports[earlier].id) < Int(reports[later].id) }
+  }
+}
+
+// A Precinct's claim only compares neighbors, since it's tested on each one that's read from disk.
+proof fn ids_keep_rising(reports: [Report]) {
+  require every at in 1..reports.size { Int(reports[at - 1].id) < Int(reports[at].id) }
+
+  claim ids_rise(reports)
 }
