@@ -52,6 +52,16 @@ fn Precinct.final_report(self) -> read Report? {
 
 // A report that's above the new registration is held. One that now fits still waits for an editor.
 pub fn Precinct.set_registered(edit self, registered: Registered) {
+  claim @registered == registered
+  claim @reports.size == (old @reports).size
+  claim every at, was in old @reports {
+    if is_countable(was) and was.counts.sum() > registered {
+      is_restated(@reports[at], was, :held(:over_registration))
+    } else {
+      @reports[at] == was
+    }
+  }
+
   for edit report in @reports {
     if report.stands() and report.ballots() > registered {
       report.status = :held(:over_registration)
@@ -83,6 +93,33 @@ pub fn Precinct.file(edit self, source: Name, counts: Counts, ranking: Ranking) 
 
   claim every report in @reports { report == result or (old @reports).has(report) }
 
+  // It can't change the registration, or replace a final report, even its own.
+  claim @registered == old @registered
+  claim every report in old @reports {
+    if report.status is :final { @reports.has(report) }
+  }
+
+  // A new report gets an id that no other has ever had. It's accepted unless there's a reason to
+  // hold it, and it replaces just the source's held reports, and if it's accepted, its last count.
+  claim @reports_filed >= old @reports_filed
+  claim if not (old @reports).any(kept => kept.source == source and kept.counts == counts) {
+    Int(result.id) > old @reports_filed
+      and if (old self).due_hold(source, counts, ranking) is some(reason) {
+        result.status == :held(reason)
+      } else {
+        result.status is :accepted
+      }
+  }
+
+  claim if not (old @reports).has(result) {
+    every report in old @reports {
+      @reports.has(report)
+        != (report.source == source
+          and (report.status is :held(_)
+            or (report.status is :accepted and result.status is :accepted)))
+    }
+  }
+
   // Feeds repeat themselves and clients retry, so a repeat changes nothing.
   if @reports.first_where(kept => kept.source == source and kept.counts == counts) is some(repeat) {
     return repeat
@@ -105,6 +142,8 @@ pub fn Precinct.file(edit self, source: Name, counts: Counts, ranking: Ranking) 
 }
 
 fn Precinct.reason_to_hold(self, source: Name, counts: Counts, ranking: Ranking) -> HoldReason? {
+  claim result == @due_hold(source, counts, ranking)
+
   if counts.sum() > @registered { return :over_registration }
   if @final_report() is some(final) and not typos.could_follow(final.counts, counts) {
     return :after_final
@@ -112,7 +151,15 @@ fn Precinct.reason_to_hold(self, source: Name, counts: Counts, ranking: Ranking)
 
   own = @reports.first_where(kept => kept.source == source and kept.stands())
   chosen = choice.choose(@reports, ranking)
+  spec best = chosen
   baselines = [own?.counts, chosen?.counts].filter_map(known => known)
+  prove every kept in @reports {
+    if kept.source == source and is_countable(kept) { own == kept }
+  }
+
+  prove if own is some(known) { baselines.has(known.counts) }
+  prove if best is some(known) { baselines.has(known.counts) }
+  prove every known in baselines { own?.counts == known or best?.counts == known }
   if baselines.any(known => typos.looks_swapped(counts, known)) { return :swapped }
 
   // Another source may just be behind, but no source's own count should fall.
@@ -161,6 +208,38 @@ fn Precinct.position_of(self, id: ReportId) -> Int {
 }
 
 // ## Terms for claims
+
+spec fn is_countable(report: Report) -> Bool { report.status is :accepted | :final }
+
+// Whether `report` is `was` with this status.
+spec fn is_restated(report: Report, was: Report, status: Status) -> Bool {
+  report == Report { ..was, status }
+}
+
+// README.md's table of reasons to hold a report, in its order.
+spec fn Precinct.due_hold(self, source: Name, counts: Counts, ranking: Ranking) -> HoldReason? {
+  if counts.sum() > @registered { return :over_registration }
+  if @reports.any(
+    known => known.status is :final and typos.has_more_for_someone(counts, known.counts)
+  ) {
+    return :after_final
+  }
+
+  chosen = choice.choose(@reports, ranking)
+  own = @reports.first_where(known => known.source == source and is_countable(known))
+  if (own is some(known) and typos.seems_swapped(counts, known.counts))
+      or (chosen is some(known) and typos.seems_swapped(counts, known.counts)) {
+    return :swapped
+  }
+
+  if own is some(known) and typos.has_more_for_someone(known.counts, counts) { return :decrease }
+  if (own is some(known) and typos.seems_to_jump(counts, known.counts))
+      or (chosen is some(known) and typos.seems_to_jump(counts, known.counts)) {
+    return :jump
+  }
+
+  none
+}
 
 spec fn ids_rise(reports: [Report]) -> Bool {
   every later in 0..reports.size {

@@ -56,7 +56,9 @@ fn is_well_ahead(counts: Counts, leader: Int, rival: Int) -> Bool {
 
 // Whether one count leapt, as it does with an extra digit, while the rest didn't even double.
 pub fn has_jump(counts: Counts, known: Counts) -> Bool {
-  claim if counts.size == known.size { result == seems_to_jump(counts, known) }
+  require counts.size == known.size
+
+  claim result == seems_to_jump(counts, known)
 
   any at in 0..counts.size {
     known[at] >= min_votes_for_jump
