@@ -20,6 +20,7 @@ pub type Precinct {
   }
 
   // No id is used twice, so an editor's decision can only reach the report that they saw.
+  claim every method { @reports_filed >= old @reports_filed }
   claim every report in @reports { Int(report.id) <= @reports_filed }
   claim every at in 1..@reports.size { Int(@reports[at - 1].id) < Int(@reports[at].id) }
 
@@ -101,7 +102,6 @@ pub fn Precinct.file(edit self, source: Name, counts: Counts, ranking: Ranking) 
 
   // A new report gets an id that no other has ever had. It's accepted unless there's a reason to
   // hold it, and it replaces just the source's held reports, and if it's accepted, its last count.
-  claim @reports_filed >= old @reports_filed
   claim if not (old @reports).any(kept => kept.source == source and kept.counts == counts) {
     Int(result.id) > old @reports_filed
       and if (old self).due_hold(source, counts, ranking) is some(reason) {
@@ -171,19 +171,48 @@ fn Precinct.reason_to_hold(self, source: Name, counts: Counts, ranking: Ranking)
 // ## What editors do
 
 pub fn Precinct.accept(edit self, id: ReportId) {
+  claim if (old self).report_with(id) is some(report) and not is_countable(report) {
+    succeeds == (old self).has_room_for(report)
+      and if succeeds { @is_after_promoting(old self, report, :accepted) } else { self == old self }
+  } else {
+    succeeds == ((old self).report_with(id) is not none) and self == old self
+  }
+
   if not @reports[@position_of(id)].stands() { @make_stand(id, :accepted) }
 }
 
 pub fn Precinct.mark_final(edit self, id: ReportId) {
+  claim if (old self).report_with(id) is some(report) and report.status is not :final {
+    succeeds == (old self).has_room_for(report)
+      and if succeeds { @is_after_promoting(old self, report, :final) } else { self == old self }
+  } else {
+    succeeds == ((old self).report_with(id) is not none) and self == old self
+  }
+
   if @reports[@position_of(id)].status is not :final { @make_stand(id, :final) }
 }
 
 pub fn Precinct.reject(edit self, id: ReportId) {
+  claim succeeds == ((old self).report_with(id) is not none)
+  claim @registered == old @registered and @reports.size == (old @reports).size
+  claim every at, was in old @reports {
+    if was.id == id { is_restated(@reports[at], was, :rejected) } else { @reports[at] == was }
+  }
+
   at = @position_of(id)
   @reports[at].status = :rejected
 }
 
 pub fn Precinct.reopen(edit self) {
+  claim @registered == old @registered and @reports.size == (old @reports).size
+  claim every at, was in old @reports {
+    if was.status is :final {
+      is_restated(@reports[at], was, :accepted)
+    } else {
+      @reports[at] == was
+    }
+  }
+
   for edit report in @reports {
     if report.status is :final { report.status = :accepted }
   }
@@ -214,6 +243,27 @@ spec fn is_countable(report: Report) -> Bool { report.status is :accepted | :fin
 // Whether `report` is `was` with this status.
 spec fn is_restated(report: Report, was: Report, status: Status) -> Bool {
   report == Report { ..was, status }
+}
+
+spec fn Precinct.report_with(self, id: ReportId) -> Report? {
+  @reports.first_where(report => report.id == id)
+}
+
+// Whether an editor may make this report count.
+spec fn Precinct.has_room_for(self, report: Report) -> Bool {
+  report.counts.sum() <= @registered and @reports.all(other => other.status is not :final)
+}
+
+// Whether this is `was` with one report given a new status, in place of the one that stood for its
+// source. Nothing else is added, changed or lost.
+spec fn Precinct.is_after_promoting(self, was: Precinct, promoted: Report, status: Status) -> Bool {
+  @registered == was.registered
+    and @reports.any(report => is_restated(report, promoted, status))
+    and @reports.all(report => report.id == promoted.id or was.reports.has(report))
+    and was.reports.all(other => {
+      other.id == promoted.id
+        or @reports.has(other) != (other.source == promoted.source and is_countable(other))
+    })
 }
 
 // README.md's table of reasons to hold a report, in its order.
