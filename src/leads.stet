@@ -1,6 +1,8 @@
 // Decides whether a lead can still change.
 import ./standings { Standing }
+import ./state { State }
 import ./totals { Totals }
+import ./values { Name }
 
 pub type Verdict =
   | tied          // Nobody is ahead.
@@ -85,6 +87,34 @@ pub proof fn no_call_is_overturned(endings: [Ending], candidate_count: Size, riv
       losses_add_up(endings, lead.leader, rival)
     }
   }
+}
+
+// The same goes for the desk's own totals, where there's an ending for each precinct in the region.
+pub proof fn no_call_of_the_desk_is_overturned(
+  state: State,
+  region: Name?,
+  endings: [Ending],
+  rival: Size,
+) {
+  require state.candidates.size >= 2 and rival < state.candidates.size
+  require endings.size == state.rows_in(region).size
+  require every at, (_, precinct) in state.rows_in(region) {
+    endings[at].standing == Standing(precinct, state.ranking)
+  }
+
+  claim if judge(state.totals_in(region)) returns lead {
+    if lead.verdict is :out_of_reach
+        and rival != lead.leader
+        and endings.all(ending => is_possible(ending, lead.leader, rival)) {
+      endings.sum(ending => ending.leader_votes) > endings.sum(ending => ending.rival_votes)
+    }
+  }
+
+  if state.standings_in(region) returns standings {
+    prove standings == endings.map(ending => ending.standing)
+  }
+
+  no_call_is_overturned(endings, state.candidates.size, rival)
 }
 
 // The least that the leader can end up ahead by in some precincts, or if it's negative, behind.

@@ -4,7 +4,6 @@ import ./protocol { Query }
 import ./rejection { Rejection }
 import ./standings { Standing }
 import ./state { State }
-import ./totals
 import ./values { Name, Place, place_text }
 
 const page_size = 500
@@ -36,7 +35,7 @@ fn list_regions(state: State, after: Name?) -> Text {
 }
 
 fn total_line(state: State, region: Name?) -> Text {
-  total = totals.add_up(state.standings_in(region), state.candidates.size)
+  total = state.totals_in(region)
   if total.precincts == 0 and region is not none { fail Rejection.missing }
 
   lead = leads.judge(total)

@@ -6,6 +6,7 @@ import ./ranks { Ranking }
 import ./rejection { Rejection }
 import ./reports { Report }
 import ./standings { Standing }
+import ./totals { Totals }
 import ./values { Counts, Name, Place, Registered, Votes }
 
 const max_precincts = 50_000
@@ -103,9 +104,48 @@ fn State.in_ballot_order(self, votes: [(Name, Votes)]) -> Counts {
 // ## Regions
 
 // With no region, this covers the whole election.
+pub fn State.totals_in(self, region: Name?) -> Totals {
+  claim if @standings_in(region) returns standings {
+    result == totals.add_up(standings, @candidates.size)
+  }
+
+  totals.add_up(@standings_in(region), @candidates.size)
+}
+
 pub fn State.standings_in(self, region: Name?) -> List<Standing> {
+  // It has one standing for each of the region's precincts, and nothing else.
+  claim result.size == @rows_in(region).size
+  claim every at, (_, precinct) in @rows_in(region) { result[at] == Standing(precinct, @ranking) }
+
   rows = if region is some(name) { @precincts.all().under(name) } else { @precincts.all() }
-  rows.map(row => Standing(row.value(), @ranking))
+  spec wanted = @rows_in(region)
+  prove every (place, precinct) in wanted { identical(rows.rows_left().get(place), some(precinct)) }
+  prove every place: Place {
+    if rows.rows_left().has(place) {
+      any (key, _) in wanted { key == place }
+    }
+  }
+
+  prove every j in 0..wanted.size {
+    every i in 0..j { wanted[i].0 < wanted[j].0 }
+  }
+
+  var standings = List<Standing>()
+  for row in rows {
+    invariant standings.size <= wanted.size
+    invariant every i in 0..wanted.size {
+      _rest.rows_left().has(wanted[i].0) == (i >= standings.size)
+    }
+
+    invariant every i in 0..standings.size { standings[i] == Standing(wanted[i].1, @ranking) }
+
+    prove any (key, _) in wanted { key == row.key() }
+    prove standings.size < wanted.size
+    prove row.key() == wanted[standings.size].0
+    standings.push(Standing(row.value(), @ranking))
+  }
+
+  standings
 }
 
 // A region exists for as long as it has a precinct.
@@ -113,3 +153,23 @@ pub fn State.region_after(self, region: Name?) -> Name? {
   var later = if region is some(name) { @precincts.all().after(name) } else { @precincts.all() }
   (try later.next()).key().0
 }
+
+// ## Terms for claims
+
+pub spec fn State.rows_in(self, region: Name?) -> List<(Place, Precinct)> {
+  // It has each of the region's precincts exactly once, and no other.
+  claim result.all_distinct(((place, _)) => place)
+  claim every (place, precinct) in result {
+    is_in(place, region) and @precincts.row(place) == precinct
+  }
+
+  claim every place: Place {
+    if is_in(place, region) and @precincts.row(place) is not none {
+      any (key, _) in result { key == place }
+    }
+  }
+
+  @precincts.entries().filter(((place, _)) => is_in(place, region))
+}
+
+spec fn is_in(place: Place, region: Name?) -> Bool { region is none or region == place.0 }
