@@ -1,7 +1,11 @@
 // Decides whether a lead can still change.
+import ./precincts { Precinct }
+import ./ranks { Ranking }
+import ./reports { Report }
 import ./standings { Standing }
 import ./state { State }
 import ./totals { Totals }
+import ./typos
 import ./values { Name }
 
 pub type Verdict =
@@ -115,6 +119,54 @@ pub proof fn no_call_of_the_desk_is_overturned(
   }
 
   no_call_is_overturned(endings, state.candidates.size, rival)
+}
+
+// Those endings allow for every source that could be right. A ranked source's report that hasn't
+// been rejected, and that gives someone more votes than the chosen one, is always among them.
+pub proof fn any_report_may_be_right(
+  precinct: Precinct,
+  ranking: Ranking,
+  report: Report,
+  leader: Size,
+  rival: Size,
+) {
+  require precinct.reports.has(report) and report.status is not :rejected
+  require ranking.rank_of(report.source) is not none
+  require leader != rival and leader < report.counts.size and rival < report.counts.size
+  require precinct.reports.all(other => other.counts.size == report.counts.size)
+
+  claim if Standing(precinct, ranking) returns standing {
+    if any at in 0..report.counts.size { report.counts[at] > standing.chosen_votes(at) } {
+      is_possible(
+        Ending { standing, leader_votes: report.counts[leader], rival_votes: report.counts[rival] },
+        leader,
+        rival,
+      )
+    }
+  }
+
+  if Standing(precinct, ranking) returns standing {
+    prove report.counts[leader] + report.counts[rival] <= report.counts.sum()
+    if standing.chosen is some(chosen)
+        and not typos.has_more_for_someone(chosen.counts, report.counts) {
+      gains_add_up(report.counts, chosen.counts, leader, rival)
+    }
+  }
+}
+
+proof fn gains_add_up(later: [Int], earlier: [Int], a: Int, b: Int) {
+  require later.size == earlier.size and a != b
+  require every at in 0..later.size { later[at] >= earlier[at] }
+
+  claim (later.get(a) else 0)
+      - (earlier.get(a) else 0)
+      + (later.get(b) else 0)
+      - (earlier.get(b) else 0)
+    <= later.sum() - earlier.sum()
+
+  if later.size > 0 {
+    gains_add_up(later[..later.size - 1], earlier[..earlier.size - 1], a, b)
+  }
 }
 
 // The least that the leader can end up ahead by in some precincts, or if it's negative, behind.
