@@ -11,10 +11,10 @@ pub fn run(edit state: State, command: Command) {
     :open(candidates) => state.open(candidates)
     :rank(source, rank) => state.ranking.set(source, rank)
     :unrank(source) => state.ranking.remove(source)
-    :accept(place, id) => state.precinct_to_edit(place).accept(id)
-    :reject(place, id) => state.precinct_to_edit(place).reject(id)
-    :mark_final(place, id) => state.precinct_to_edit(place).mark_final(id)
-    :reopen(place) => state.precinct_to_edit(place).reopen()
+    :accept(place, id) => state.edit_precinct(place, precinct => precinct.accept(id))
+    :reject(place, id) => state.edit_precinct(place, precinct => precinct.reject(id))
+    :mark_final(place, id) => state.edit_precinct(place, precinct => precinct.mark_final(id))
+    :reopen(place) => state.edit_precinct(place, precinct => precinct.reopen())
   }
 }
 

@@ -28,7 +28,8 @@ pub State is saved_state.Stored {
   fn rules(before: State, after: State, edit tx: saved_state.Tx) {
     // A report's counts are in the order of the candidates, and don't have their names.
     keeps_meaning = after.candidates == before.candidates or not before.has_reports()
-    tx.guard_rule("the candidates don't change under a report", keeps_meaning)
+    kept_meaning = tx.keeps_rule("the candidates don't change under a report", keeps_meaning)
+    proved require kept_meaning
 
     is_complete = after.precincts.all_changes(before.precincts, (_, _, changed) => {
       precinct = changed else return true
@@ -36,6 +37,15 @@ pub State is saved_state.Stored {
     })
 
     tx.guard_rule("a report has a count for each candidate", is_complete)
+
+    loses_no_report = after.precincts.all_changes(before.precincts, (_, was, now) => {
+      removed = was else return true
+      now is not none or removed.reports.all(report => report.status is :rejected)
+    })
+
+    kept_reports =
+      tx.keeps_rule("a precinct is removed only if its reports were rejected", loses_no_report)
+    proved require kept_reports
   }
 }
 
@@ -79,17 +89,19 @@ pub fn State.precinct(self, place: Place) -> Precinct {
   @precincts.get(place) else fail Rejection.missing
 }
 
-pub fn State.precinct_to_edit(edit self, place: Place) -> edit Precinct fails Rejection {
-  edit precinct = @precincts.get_to_edit(place) else fail Rejection.missing
-  precinct
+// This uses `update`, since the proofs of the rules can't follow a row from `get_to_edit`.
+pub fn State.edit_precinct(edit self, place: Place, change: fn(edit Precinct) fails Rejection) {
+  if not @precincts.update(place, precinct => change(edit precinct)) { fail Rejection.missing }
 }
 
 pub fn State.file(edit self, source: Name, place: Place, votes: [(Name, Votes)]) -> Report {
   if @ranking.rank_of(source) is none { fail Rejection.unranked }
   @check_open()
   counts = @in_ballot_order(votes)
-  edit precinct = @precincts.get_to_edit(place) else fail Rejection.missing
-  precinct.file(source, counts, @ranking)
+  var precinct = @precinct(place)
+  report = precinct.file(source, counts, @ranking)
+  @precincts.put(place, precinct)
+  report
 }
 
 fn State.in_ballot_order(self, votes: [(Name, Votes)]) -> Counts {

@@ -1,9 +1,9 @@
 // These tests break each rule in `State.rules` on purpose, which the commands never do.
 
 // Returns whether the rules allow this edit, starting from a State that has one report.
-fn is_allowed(make_edit: fn(edit State) fails Rejection) -> Bool {
+fn is_allowed(make_edit: fn(edit State) fails Rejection, registered: Registered = 500) -> Bool {
   var before = State.new()
-  before.set_precinct(("north", "1"), 500)
+  before.set_precinct(("north", "1"), registered)
   before.ranking.set("county", 1)
   before.open(["ann", "bob"])
   _ = before.file("county", ("north", "1"), [("ann", 6), ("bob", 4)])
@@ -21,6 +21,11 @@ test "the candidates can't change under a report" {
 
 test "a report can't leave out a candidate" {
   expect not is_allowed(state => {
-    _ = state.precinct_to_edit(("north", "1")).file("wire", [900], Ranking())
+    state.edit_precinct(("north", "1"), precinct => { _ = precinct.file("wire", [900], Ranking()) })
   })
+}
+
+test "a precinct can't be removed while it has a report that stands or is held" {
+  expect not is_allowed(state => state.precincts.remove(("north", "1")))
+  expect not is_allowed(state => state.precincts.remove(("north", "1")), registered: 9)
 }
