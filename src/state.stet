@@ -46,6 +46,10 @@ pub State is saved_state.Stored {
     kept_reports =
       tx.keeps_rule("a precinct is removed only if its reports were rejected", loses_no_report)
     proved require kept_reports
+
+    if not tx.skips_proof {
+      proved require if before.has_whole_reports() { after.has_whole_reports() and is_complete }
+    }
   }
 }
 
@@ -76,6 +80,10 @@ pub fn State.open(edit self, candidates: [Name]) {
 }
 
 fn State.has_reports(self) -> Bool {
+  claim result == any place: Place {
+    @precincts.row(place) is some(precinct) and precinct.reports.size > 0
+  }
+
   @precincts.all().any(row => not row.value().reports.is_empty())
 }
 
@@ -167,6 +175,17 @@ pub fn State.region_after(self, region: Name?) -> Name? {
 }
 
 // ## Terms for claims
+
+// Whether every report has a count for each candidate.
+spec fn State.has_whole_reports(self) -> Bool {
+  every place: Place {
+    if @precincts.row(place) is some(precinct) {
+      every report in precinct.reports { report.counts.size == @candidates.size }
+    }
+  }
+}
+
+pub proof fn a_new_state_has_whole_reports() { claim State {}.has_whole_reports() }
 
 pub spec fn State.rows_in(self, region: Name?) -> List<(Place, Precinct)> {
   // It has each of the region's precincts exactly once, and no other.
