@@ -1,10 +1,43 @@
 // The requests that write. Each one edits a draft of the State, which is discarded if the request
 // is refused, so none has to undo its earlier edits.
 import ./protocol { Command }
+import ./reports { Report }
 import ./state { State }
 import ./values { Name, Place, Votes }
 
 pub fn run(edit state: State, command: Command) {
+  // It does what it says.
+  claim if succeeds { is_carried_out(command, state) }
+
+  // It leaves alone whatever it doesn't name.
+  claim command is :open(_) or state.candidates == old state.candidates
+  claim every place: Place {
+    names_place(command, place) or state.precincts.row(place) == (old state).precincts.row(place)
+  }
+
+  claim every source: Name {
+    names_source(command, source)
+      or state.ranking.rank_of(source) == (old state).ranking.rank_of(source)
+  }
+
+  // No command makes up a report or alters its votes. A report only starts to count, or becomes
+  // final, if the editor asks for that by its id.
+  claim every place: Place {
+    every report in reports_at(state, place) {
+      any was in reports_at(old state, place) {
+        (was.id, was.source, was.counts) == (report.id, report.source, report.counts)
+          and may_become(was, report, command, place)
+      }
+    }
+  }
+
+  // No command makes a held report vanish.
+  claim every place: Place {
+    every was in reports_at(old state, place) {
+      if was.status is :held(_) { reports_at(state, place).any(report => report.id == was.id) }
+    }
+  }
+
   match command {
     :set_precinct(place, registered) => state.set_precinct(place, registered)
     :drop(place) => state.drop_precinct(place)
@@ -22,4 +55,60 @@ pub fn run(edit state: State, command: Command) {
 pub fn report(edit state: State, source: Name, place: Place, votes: [(Name, Votes)]) -> Text {
   filed = state.file(source, place, votes)
   "OK {Int(filed.id)} {filed.status.describe()}"
+}
+
+// ## Terms for claims
+
+spec fn reports_at(state: State, place: Place) -> [Report] {
+  precinct = state.precincts.row(place) else return []
+  precinct.reports
+}
+
+spec fn is_carried_out(command: Command, state: State) -> Bool {
+  match command {
+    :set_precinct(place, registered) => state.precincts.row(place)?.registered == registered
+    :drop(place) => state.precincts.row(place) is none
+    :open(candidates) => state.candidates == candidates
+    :rank(source, rank) => state.ranking.rank_of(source) == rank
+    :unrank(source) => state.ranking.rank_of(source) is none
+    :accept(place, id) => reports_at(state, place)
+      .any(report => report.id == id and report.status is :accepted | :final)
+    :reject(place, id) =>
+      reports_at(state, place).any(report => report.id == id and report.status is :rejected)
+    :mark_final(place, id) =>
+      reports_at(state, place).any(report => report.id == id and report.status is :final)
+    :reopen(place) => reports_at(state, place).all(report => report.status is not :final)
+  }
+}
+
+spec fn names_place(command: Command, place: Place) -> Bool {
+  match command {
+    :set_precinct(named, _) | :drop(named) | :reopen(named) => named == place
+    :accept(named, _) | :reject(named, _) | :mark_final(named, _) => named == place
+    :open(_) | :rank(_, _) | :unrank(_) => false
+  }
+}
+
+spec fn names_source(command: Command, source: Name) -> Bool {
+  match command {
+    :rank(named, _) | :unrank(named) => named == source
+    else => false
+  }
+}
+
+// Whether the command may take a report from one status to another.
+spec fn may_become(was: Report, now: Report, command: Command, place: Place) -> Bool {
+  if now.status == was.status { return true }
+  match now.status {
+    :accepted => if was.status is :final {
+      command == :reopen(place)
+    } else {
+      command == :accept(place, was.id)
+    }
+    :final => command == :mark_final(place, was.id)
+    :rejected => command == :reject(place, was.id)
+    :held(_) => was.status is :accepted | :final
+      and command is :set_precinct(_, registered)
+      and was.counts.sum() > registered
+  }
 }

@@ -64,6 +64,10 @@ pub fn State.set_precinct(edit self, place: Place, registered: Registered) {
 
 // Removes a precinct that was added by mistake.
 pub fn State.drop_precinct(edit self, place: Place) {
+  claim succeeds
+    == ((old @precincts).row(place) is some(precinct)
+      and precinct.reports.all(report => report.status is :rejected))
+
   if @precinct(place).reports.any(report => report.status is not :rejected) {
     fail Rejection.in_use
   }
