@@ -107,6 +107,33 @@ pub fn State.edit_precinct(edit self, place: Place, change: fn(edit Precinct) fa
 }
 
 pub fn State.file(edit self, source: Name, place: Place, votes: [(Name, Votes)]) -> Report {
+  // A report is taken exactly when it's in order.
+  claim succeeds
+    == ((old @ranking).rank_of(source) is not none
+      and (old @precincts).row(place) is not none
+      and (old @candidates).size > 0
+      and votes.size == (old @candidates).size
+      and (old @candidates).all(candidate => votes.any(((name, _)) => name == candidate)))
+
+  // It's filed under its own source, with each count for the candidate that it names.
+  claim if succeeds {
+    result.source == source
+      and result.counts.size == @candidates.size
+      and every at, candidate in @candidates { votes.has((candidate, result.counts[at])) }
+  }
+
+  // Only its own precinct changes, and only as `Precinct.file` says.
+  claim @candidates == old @candidates and identical(@ranking, old @ranking)
+  claim every other: Place {
+    other == place or @precincts.row(other) == (old @precincts).row(other)
+  }
+
+  claim if succeeds {
+    (old @precincts).row(place) is some(was)
+      and @precincts.row(place) is some(now)
+      and after_filing(was, source, result.counts, @ranking) == (now, result)
+  }
+
   if @ranking.rank_of(source) is none { fail Rejection.unranked }
   @check_open()
   counts = @in_ballot_order(votes)
@@ -179,6 +206,17 @@ pub fn State.region_after(self, region: Name?) -> Name? {
 }
 
 // ## Terms for claims
+
+// A claim can't call a method that edits, so it calls this.
+fn after_filing(
+  take precinct: Precinct,
+  source: Name,
+  counts: Counts,
+  ranking: Ranking,
+) -> (Precinct, Report) {
+  report = precinct.file(source, counts, ranking)
+  (precinct, report)
+}
 
 // Whether every report has a count for each candidate.
 spec fn State.has_whole_reports(self) -> Bool {
