@@ -27,6 +27,16 @@ pub fn read_tokens() -> Tokens {
 }
 
 pub fn Tokens.identify(self, socket: net.Conn, token: Str) -> Client {
+  // A client is whoever the token belongs to, in the list for their kind.
+  claim if succeeds {
+    any auth_throttle.verify_token_text(_, given, list) returned outcome {
+      given == token and match result {
+        :editor(name) => identical(list, @editors) and outcome is :valid(found) and found == name
+        :source(name) => identical(list, @sources) and outcome is :valid(found) and found == name
+      }
+    }
+  }
+
   if owner(@sources, socket, token) is some(name) { return :source(name) }
   :editor(owner(@editors, socket, token) else fail Rejection.auth)
 }

@@ -12,6 +12,15 @@ import ./access
 import ./state { database }
 import ./talk
 
+// Nothing reads or changes the desk without going through the check of who's asking.
+claim never uses saved_state.Store except [
+  talk.respond,
+  saved_state.Database.open_in,
+  saved_state.Database.attend,
+]
+
+claim never uses talk.respond except [talk.handle_connection]
+
 data Options is cli.Cli {
   listen: net.Address,  // where editors and sources connect
   data: cli.File?,      // the folder that holds the election (data by default)

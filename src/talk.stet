@@ -4,13 +4,14 @@ import error
 import net
 import server/listener
 import server/rules
+import server/saved_state
 import server/store
 import ./access { Client }
 import ./commands
 import ./protocol { Command, Request }
 import ./queries
 import ./rejection { Rejection }
-import ./state { database }
+import ./state { State, database }
 import ./values { Name }
 
 const max_line_size = 4_096
@@ -22,6 +23,15 @@ pub const options: listener.Options = listener.Options {
 }
 
 pub fn handle_connection(edit connection: listener.Connection, tokens: access.Tokens) {
+  // Only editors run the desk or read it, and a source reports only under its own name.
+  claim before commands.run(_, _) { access.Tokens.identify returned :editor(_) }
+  claim before queries.run(_, _) { access.Tokens.identify returned :editor(_) }
+  claim before State.file(_, source, _, _) {
+    any access.Tokens.identify(_, _, _) returned client { client == :source(source) }
+  }
+
+  claim access.Tokens.identify.calls.size <= 1
+
   connection.mark_idle()
   first_line = connection.read_line(max_line_size)
 
@@ -61,6 +71,16 @@ fn refusal(reason: Rejection) -> Text { "ERR {reason.name} {reason.explanation}"
 
 // This is the only place that decides who may do what.
 fn respond(client: Client, request: Request) -> Text {
+  // A request for the other kind of client is denied, without a look at the desk.
+  claim if (client is :source(_)) != (request is :report(_, _)) {
+    fails Rejection.denied
+      and saved_state.Database.state never called
+      and saved_state.Database.change never called
+  }
+
+  // A write is confirmed only once the store has said that it's on disk.
+  claim if succeeds and request is not :query(_) { saved_state.Database.change returned _ }
+
   match (client, request) {
     // A read runs in a task of its own, so that a long one doesn't hold up other clients.
     (:editor(_), :query(query)) =>
@@ -79,6 +99,8 @@ fn respond(client: Client, request: Request) -> Text {
 
 // The command is logged first, since one that ends in a crash or a failure may still be saved.
 fn run_command(editor: Name, command: Command) {
+  claim before saved_state.Database.change(_, _, _) { Log.line called }
+
   Log.line("editor {editor}: {describe(command)}")
   database.change(
     rules.no_caller(),
