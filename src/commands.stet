@@ -57,6 +57,25 @@ pub fn report(edit state: State, source: Name, place: Place, votes: [(Name, Vote
   "OK {Int(filed.id)} {filed.status.describe()}"
 }
 
+// Nothing calls this. It's a proof that a source learns nothing about the other precincts: two
+// desks that differ only in those give it the same reply, or the same refusal.
+pub fn hides_other_precincts(
+  edit first: State,
+  edit second: State,
+  source: Name,
+  place: Place,
+  votes: [(Name, Votes)],
+) -> ProofOnly<Bool> fails nothing {
+  claim result
+
+  spec is_alike = first.candidates == second.candidates
+    and identical(first.ranking, second.ranking)
+    and identical(first.precincts.row(place), second.precincts.row(place))
+  first_reply = report(edit first, source, place, votes) catch reason { reason.name }
+  second_reply = report(edit second, source, place, votes) catch reason { reason.name }
+  proof_only(not is_alike or first_reply == second_reply)
+}
+
 // ## Terms for claims
 
 spec fn reports_at(state: State, place: Place) -> [Report] {
