@@ -224,6 +224,44 @@ test "an editor who races a source never finalizes a report that they haven't se
   })
 }
 
+test "when two editors finalize different reports at once, just one succeeds" {
+  with_server(() => {
+    open_desk()
+    sign_in("ed")
+    expect send("county", "REPORT north/1 ann=30 bob=20") == "OK 1 accepted"
+    expect send("wire", "REPORT north/1 ann=60 bob=40") == "OK 2 accepted"
+    (eve, ed) = simulate(
+      only: [],
+      () => tasks.all(() => send("eve", "FINAL north/1 1"), () => send("ed", "FINAL north/1 2")),
+    )
+    close("ed")
+    if eve == "OK" {
+      expect ed.starts_with("ERR final ") and read_votes() == "ann=30 bob=20"
+    } else {
+      expect eve.starts_with("ERR final ") and ed == "OK" and read_votes() == "ann=60 bob=40"
+    }
+  })
+}
+
+test "a held report isn't lost to a DROP at the same moment" {
+  with_server(() => {
+    open_desk()
+    (decision, report) = simulate(
+      only: [],
+      () => tasks.all(
+        () => send("eve", "DROP north/1"),
+        () => send("county", "REPORT north/1 ann=600 bob=40"),
+      ),
+    )
+    if decision == "OK" {
+      expect report.starts_with("ERR missing ")
+    } else {
+      expect decision.starts_with("ERR in_use ") and report == "OK 1 held:over_registration"
+      expect send("eve", "DISPUTES").contains(" dispute=held ")
+    }
+  })
+}
+
 test "a count is held if the registration drops below it at the same moment" {
   with_server(() => {
     open_desk()
