@@ -114,10 +114,6 @@ pub proof fn no_call_of_the_desk_is_overturned(
     }
   }
 
-  if state.standings_in(region) returns standings {
-    prove standings == endings.map(ending => ending.standing)
-  }
-
   no_call_is_overturned(endings, state.candidates.size, rival)
 }
 

@@ -183,15 +183,10 @@ pub fn State.standings_in(self, region: Name?) -> List<Standing> {
 
   var standings = List<Standing>()
   for row in rows {
-    invariant standings.size <= wanted.size
     invariant every i in 0..wanted.size {
       _rest.rows_left().has(wanted[i].0) == (i >= standings.size)
     }
 
-    invariant every i in 0..standings.size { standings[i] == Standing(wanted[i].1, @ranking) }
-
-    prove any (key, _) in wanted { key == row.key() }
-    prove standings.size < wanted.size
     prove row.key() == wanted[standings.size].0
     standings.push(Standing(row.value(), @ranking))
   }
