@@ -31,10 +31,11 @@ pub fn run(edit state: State, command: Command) {
     }
   }
 
-  // No command makes a held report vanish.
+  // No command makes a held or final report vanish, and others go only as `may_vanish` says.
   claim every place: Place {
     every was in reports_at(old state, place) {
-      if was.status is :held(_) { reports_at(state, place).any(report => report.id == was.id) }
+      reports_at(state, place).any(report => report.id == was.id)
+        or may_vanish(was, reports_at(old state, place), command, place)
     }
   }
 
@@ -129,5 +130,17 @@ spec fn may_become(was: Report, now: Report, command: Command, place: Place) -> 
     :held(_) => was.status is :accepted | :final
       and command is :set_precinct(_, registered)
       and was.counts.sum() > registered
+  }
+}
+
+// A rejected report goes with its precinct, and an accepted one when an editor picks another from
+// the same source.
+spec fn may_vanish(was: Report, reports: [Report], command: Command, place: Place) -> Bool {
+  match command {
+    :drop(named) => named == place and was.status is :rejected
+    :accept(named, id) | :mark_final(named, id) => named == place
+      and was.status is :accepted
+      and reports.any(picked => picked.id == id and picked.source == was.source)
+    else => false
   }
 }
