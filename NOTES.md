@@ -5,6 +5,7 @@
 - **May an editor accept a count above registration?** Not as it stands. The editor has to raise the registration first, so that the most that could remain is always known.
 - **Does a better rank beat a fuller count?** Yes, unless the better source has counted nothing. Otherwise a stray digit from any reporter would replace the official count. Sources that should race each other can share a rank.
 - **Is a lead out of reach if it rests on disputed precincts?** Not if they could overturn it. That's stricter than the spec asks.
+- **May a source learn anything from its reply?** A little, about that precinct alone. The id counts everyone's reports there, and the reason for a hold depends on the registration and the chosen report, so a ranked source could work those out by trial. Rule 6 is taken to allow that, since a reporter needs to know what to check.
 - **How many races are there?** One for each server, and each ballot has one vote.
 
 ## Rules that must always hold
@@ -20,6 +21,7 @@
 - A source's new report replaces its own held ones in that precinct. An editor's decision about a report that has been replaced gets `ERR gone`.
 - Accepting a report discards its source's earlier one, so rejecting it afterward doesn't bring that back.
 - A rejected report is kept, so repeating it doesn't get it counted. An editor can still accept it.
+- `DROP` forgets a precinct's rejected reports. If it's added again, its ids start from 1, and a repeat of one of those reports is judged afresh.
 - Lowering a registration holds every report that no longer fits, even a final one. Raising it frees none.
 - While a precinct has a final report, no other can be accepted by an editor or made final. Rejecting the final report reopens the precinct.
 - `FINAL` doesn't settle the precinct's other reports. Any that are held, or have more votes, keep it disputed until they're rejected.
