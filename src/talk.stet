@@ -78,6 +78,11 @@ fn respond(client: Client, request: Request) -> Text {
       and saved_state.Database.change never called
   }
 
+  // A source is told only what `commands.report` returns, which hides the other precincts.
+  claim if succeeds and client is :source(_) {
+    any commands.report(_, _, _, _) returned reply { reply == result }
+  }
+
   // A write is confirmed only once the store has said that it's on disk.
   claim if succeeds and request is not :query(_) { saved_state.Database.change returned _ }
 
