@@ -1,4 +1,6 @@
 import ./desk { Desk }
+import ./state { State }
+import ./values
 
 fn two_regions() -> Desk {
   var desk = Desk.opened()
@@ -35,4 +37,17 @@ test "there are no totals until the count is opened" {
   var desk = Desk()
   desk.run(["PRECINCT north/1 5"])
   expect desk.ask(each("TOTAL", "TOTAL north", "REGIONS")) == "ERR not_open"
+}
+
+test "the totals can be read when a source has sent the largest count from thousands of precincts" {
+  var state = State()
+  candidates: List<values.Name> = List.filled_by(32, at => "c{at}")
+  state.open(candidates)
+  state.ranking.set("wire", 1)
+  for i in 0..2_300 {
+    state.set_precinct(("north", "{i}"), 0)
+    _ = state.file("wire", ("north", "{i}"), candidates.map(name => (name, 999_999_999_999)))
+  }
+
+  expect state.totals_in(none).at_stake == 2_300 * 32 * 999_999_999_999
 }
