@@ -20,6 +20,9 @@ pub data Lead { leader: Size, margin: Int, verdict: Verdict }
 pub fn judge(total: Totals) -> Lead {
   require total.votes.size >= 2
 
+  // Every total gets a verdict.
+  claim never panics
+
   // The margin is the leader's lead over the nearest rival.
   claim result.leader < total.votes.size
   claim every rival in 0..total.votes.size {

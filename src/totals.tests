@@ -1,6 +1,11 @@
 import ./desk { Desk }
+import ./leads
+import ./precincts { Precinct }
+import ./ranks { Ranking }
 import ./state { State }
 import ./values
+
+type BallotSize = Int where 2 <= it <= values.max_candidates
 
 fn two_regions() -> Desk {
   var desk = Desk.opened()
@@ -50,4 +55,25 @@ test "the totals can be read when a source has sent the largest count from thous
   }
 
   expect state.totals_in(none).at_stake == 2_300 * 32 * 999_999_999_999
+}
+
+// No sum can be larger than when every precinct is like the one that adds the most to it.
+test "the largest election has a total and a verdict, whatever its precincts have reported" (
+  registered: values.Registered,
+  candidate_count: BallotSize,
+  votes: [values.Votes; 2],
+) {
+  var ranking = Ranking(), precinct = Precinct(registered)
+  ranking.set("wire", 1)
+  for count in votes {
+    _ = precinct.file("wire", List.filled(candidate_count, count), ranking)
+  }
+
+  standing = Standing(precinct, ranking)
+  one = add_up([standing], candidate_count)
+  total = add_up(List.filled(50_000, standing), candidate_count)
+  expect total.votes.all(sum => sum == 50_000 * one.votes[0])
+  expect total.outstanding == 50_000 * one.outstanding
+  expect total.at_stake == 50_000 * one.at_stake
+  expect leads.judge(total).verdict == :tied
 }
