@@ -2,10 +2,13 @@
 // reports.
 import ./standings { Standing }
 
+// Held counts go far past registration, so their sum can be too large for a Size.
+pub type Stake = Int where 0 <= it <= 1 << 62
+
 pub data Totals {
   votes: List<Size>,  // for each candidate
   outstanding: Size,  // the most ballots that could remain
-  at_stake: Size,     // how much further the disputes could move a lead
+  at_stake: Stake,    // how much further the disputes could move a lead
   precincts: Int,
   reporting: Int,
   closed: Int,
