@@ -45,6 +45,12 @@ test "an extra digit is held, even within registration" {
   expect status_after((19, 10), (100, 19)) == "accepted"
 }
 
+test "an extra digit is held even if nobody else has a vote" {
+  expect status_after((60, 0), (600, 0), each("county", "wire")) == "held:jump"
+  expect status_after((60, 0), (299, 0)) == "accepted"
+  expect status_after((60, 0), (600, 1)) == "accepted"
+}
+
 test "the best source's first report is checked against the one that it would replace" {
   var desk = Desk.opened()
   _ = desk.report("wire", 60, 40)
