@@ -144,6 +144,17 @@ pub fn Precinct.file(edit self, source: Name, counts: Counts, ranking: Ranking) 
 fn Precinct.reason_to_hold(self, source: Name, counts: Counts, ranking: Ranking) -> HoldReason? {
   claim result == @due_hold(source, counts, ranking)
 
+  // A plain slip in retyping the source's own count, or the chosen one, is never counted.
+  claim every known in @reports {
+    if (known.source == source and is_countable(known))
+        or choice.choose(@reports, ranking) == known {
+      if typos.is_with_extra_digit(counts, known.counts)
+          or typos.is_with_two_traded(counts, known.counts) {
+        result is not none
+      }
+    }
+  }
+
   if counts.sum() > @registered { return :over_registration }
   if @final_report() is some(final) and not typos.could_follow(final.counts, counts) {
     return :after_final

@@ -24,6 +24,7 @@ pub fn agree(first: Counts, second: Counts) -> Bool {
 
 pub fn looks_swapped(counts: Counts, known: Counts) -> Bool {
   claim result == seems_swapped(counts, known)
+  claim if is_with_two_traded(counts, known) { result }
 
   conflicts = not agree(counts, known)
   for second in 0..counts.size {
@@ -59,6 +60,7 @@ pub fn has_jump(counts: Counts, known: Counts) -> Bool {
   require counts.size == known.size
 
   claim result == seems_to_jump(counts, known)
+  claim if is_with_extra_digit(counts, known) { result }
 
   any at in 0..counts.size {
     known[at] >= min_votes_for_jump
@@ -99,5 +101,20 @@ spec fn pair_seems_swapped(now: [Int], was: [Int], a: Int, b: Int) -> Bool {
 pub spec fn seems_to_jump(now: [Int], was: [Int]) -> Bool {
   any at in 0..min(now.size, was.size) {
     was[at] >= 20 and now[at] >= 5 * was[at] and now.sum() - now[at] < 2 * (was.sum() - was[at])
+  }
+}
+
+// These two describe what a reporter's slip does to a count, and not how it's spotted.
+pub spec fn is_with_extra_digit(now: [Int], was: [Int]) -> Bool {
+  any at in 0..min(now.size, was.size) {
+    was[at] >= 20 and now[at] >= 10 * was[at] and now == was.with_item_at(at, now[at])
+  }
+}
+
+pub spec fn is_with_two_traded(now: [Int], was: [Int]) -> Bool {
+  any b in 0..was.size {
+    any a in 0..b {
+      was[a] != was[b] and now == was.with_item_at(a, was[b]).with_item_at(b, was[a])
+    }
   }
 }
