@@ -64,7 +64,9 @@ fn seems_swapped(now: [Int], was: [Int]) -> Bool {
 
 fn seems_to_jump(now: [Int], was: [Int]) -> Bool {
   any at in 0..now.size {
-    was[at] >= 20 and now[at] >= 5 * was[at] and now.sum() - now[at] < 2 * (was.sum() - was[at])
+    was[at] >= 20
+      and now[at] >= 5 * was[at]
+      and now.sum() - now[at] < max(2 * (was.sum() - was[at]), 1)
   }
 }
 

@@ -65,9 +65,11 @@ pub fn has_jump(counts: Counts, known: Counts) -> Bool {
   any at in 0..counts.size {
     known[at] >= min_votes_for_jump
       and counts[at] >= jump_factor * known[at]
-      and counts.sum() - counts[at] < 2 * (known.sum() - known[at])
+      and not has_doubled(counts.sum() - counts[at], known.sum() - known[at])
   }
 }
+
+fn has_doubled(votes: Int, known: Int) -> Bool { votes > 0 and votes >= 2 * known }
 
 // ## Terms for claims
 // These follow README.md, and share no code or constant with the functions above.
@@ -100,7 +102,9 @@ spec fn pair_seems_swapped(now: [Int], was: [Int], a: Int, b: Int) -> Bool {
 
 pub spec fn seems_to_jump(now: [Int], was: [Int]) -> Bool {
   any at in 0..min(now.size, was.size) {
-    was[at] >= 20 and now[at] >= 5 * was[at] and now.sum() - now[at] < 2 * (was.sum() - was[at])
+    was[at] >= 20
+      and now[at] >= 5 * was[at]
+      and now.sum() - now[at] < max(2 * (was.sum() - was[at]), 1)
   }
 }
 
