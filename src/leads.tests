@@ -63,3 +63,13 @@ test "a count above registration may be right, so it can keep a lead from being 
   desk.run(["PRECINCT south/1 1000", "ACCEPT south/1 1"])
   expect desk.ask("TOTAL").contains(" leader=bob lead=500 verdict=out_of_reach ")
 }
+
+test "a slip in the registration doesn't hide a final report whose source has lost its rank" {
+  var desk = Desk.opened()
+  desk.run(["PRECINCT south/1 1000"])
+  _ = desk.report("county", 600, 400)
+  _ = desk.report("wire", 100, 800, "south/1")
+  desk.run(["FINAL south/1 1", "UNRANK wire"])
+  _ = desk.ask("PRECINCT south/1 100")
+  expect desk.ask("TOTAL").contains(" leader=bob lead=500 verdict=out_of_reach ")
+}

@@ -98,3 +98,12 @@ test "no source can replace a final report" {
   expect desk.ask("ACCEPT north/1 3") == "ERR final"
   expect desk.field("SHOW north/1", "report") == "1"
 }
+
+test "a slip in the registration doesn't let a source replace a final report" {
+  var desk = Desk.opened()
+  _ = desk.report("wire", 100, 800)
+  desk.run(["FINAL north/1 1"])
+  _ = desk.ask("PRECINCT north/1 100")
+  desk.run(["PRECINCT north/1 1000"])
+  expect desk.report("wire", 800, 100) == "OK 2 held:after_final"
+}
