@@ -39,6 +39,15 @@ pub fn run(edit state: State, command: Command) {
     }
   }
 
+  // A final report stays final until an editor reopens its precinct or rejects it.
+  claim every place: Place {
+    every was in reports_at(old state, place) {
+      if was.status is :final and command != :reopen(place) and command != :reject(place, was.id) {
+        reports_at(state, place).has(was)
+      }
+    }
+  }
+
   match command {
     :set_precinct(place, registered) => state.set_precinct(place, registered)
     :drop(place) => state.drop_precinct(place)
