@@ -22,7 +22,7 @@
 - Accepting a report discards its source's earlier one, so rejecting it afterward doesn't bring that back.
 - A rejected report is kept, so repeating it doesn't get it counted. An editor can still accept it.
 - `DROP` forgets a precinct's rejected reports. If it's added again, its ids start from 1, and a repeat of one of those reports is judged afresh.
-- Lowering a registration holds every report that no longer fits, even a final one. Raising it frees none.
+- Lowering a registration holds every accepted report that no longer fits, and raising it frees none. Lowering it below a final report gets `ERR final`, until the precinct is reopened.
 - While a precinct has a final report, no other can be accepted by an editor or made final. Rejecting the final report reopens the precinct.
 - `FINAL` doesn't settle the precinct's other reports. Any that are held, or have more votes, keep it disputed until they're rejected.
 - A total can fall, as when a better-ranked source is behind a worse one. Verdicts aren't saved, so a new precinct, a correction or a new dispute can withdraw `out_of_reach`.

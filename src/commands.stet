@@ -136,7 +136,7 @@ spec fn may_become(was: Report, now: Report, command: Command, place: Place) -> 
     }
     :final => command == :mark_final(place, was.id)
     :rejected => command == :reject(place, was.id)
-    :held(_) => was.status is :accepted | :final
+    :held(_) => was.status is :accepted
       and command is :set_precinct(_, registered)
       and was.counts.sum() > registered
   }

@@ -143,6 +143,22 @@ fn Sheet.decide(edit self, at: Int, decision: Decision) -> Text {
   "OK"
 }
 
+// Returns the reply that the editor should get.
+fn Sheet.register(edit self, registered: Int) -> Text {
+  if @entries.any(entry => entry.mark == :final and entry.votes.sum() > registered) {
+    return "ERR final"
+  }
+
+  @registered = registered
+  for edit entry in @entries {
+    if entry.mark == :accepted and entry.votes.sum() > registered {
+      entry.mark = :held("over_registration")
+    }
+  }
+
+  "OK"
+}
+
 fn Sheet.dispute(self, ranks: [Int]) -> Text {
   if @heard(ranks).any(entry => entry.mark is :held(_)) { return "held" }
   usable = @usable(ranks)
@@ -193,13 +209,8 @@ fn Model.take_step(edit self, edit desk: Desk, step: Step) {
     }
     :register(precinct, tens) => {
       registered = 5 * @ballot_size * tens
-      desk.run(["PRECINCT {places[precinct]} {registered}"])
-      @sheets[precinct].registered = registered
-      for edit entry in @sheets[precinct].entries {
-        if entry.mark is :accepted | :final and entry.votes.sum() > registered {
-          entry.mark = :held("over_registration")
-        }
-      }
+      reply = desk.ask("PRECINCT {places[precinct]} {registered}")
+      expect reply == @sheets[precinct].register(registered)
     }
     :rank(source, rank) => {
       if rank > 0 { desk.run(["RANK {sources[source]} {rank}"]) }

@@ -52,17 +52,20 @@ fn Precinct.final_report(self) -> read Report? {
 }
 
 // A report that's above the new registration is held. One that now fits still waits for an editor.
+// A final report can't be held, since it would then be its source's to replace.
 pub fn Precinct.set_registered(edit self, registered: Registered) {
-  claim @registered == registered
+  claim fails == (old @reports).any(was => was.status is :final and was.counts.sum() > registered)
+  claim @registered == if succeeds { registered } else { old @registered }
   claim @reports.size == (old @reports).size
   claim every at, was in old @reports {
-    if is_countable(was) and was.counts.sum() > registered {
+    if succeeds and is_countable(was) and was.counts.sum() > registered {
       is_restated(@reports[at], was, :held(:over_registration))
     } else {
       @reports[at] == was
     }
   }
 
+  if @final_report() is some(final) and final.ballots() > registered { fail Rejection.final }
   for edit report in @reports {
     if report.stands() and report.ballots() > registered {
       report.status = :held(:over_registration)

@@ -107,3 +107,12 @@ test "a slip in the registration doesn't let a source replace a final report" {
   desk.run(["PRECINCT north/1 1000"])
   expect desk.report("wire", 800, 100) == "OK 2 held:after_final"
 }
+
+test "the registration can go below a final report only once the precinct is reopened" {
+  var desk = Desk.opened()
+  _ = desk.report("wire", 60, 40)
+  desk.run(["FINAL north/1 1", "PRECINCT north/1 100"])
+  expect desk.ask("PRECINCT north/1 99") == "ERR final"
+  desk.run(["REOPEN north/1", "PRECINCT north/1 99"])
+  expect desk.statuses() == "1 held:over_registration"
+}
