@@ -154,6 +154,24 @@ test "a report isn't confirmed to a retry, or shown, while it's still on its way
   })
 }
 
+test "a feed that sends a batch, and after a crash what wasn't confirmed, causes no dispute" {
+  with_server(() => {
+    open_desk()
+    batch = [1, 2, 3, 4].map(n => "REPORT north/1 ann={30 * n} bob={20 * n}")
+    set_disk_fault(:slow(2s))
+    replies = write_bytes("county", batch.join("\n") + "\n", 5s).bytes().utf8_lossy().lines()
+    power_loss()
+    set_disk_fault(:ok)
+    start([])
+
+    expect send("retry", "AUTH {token("county")}") == "OK source county"
+    for at in replies.size..batch.size { expect send("retry", batch[at]) == "OK {at + 1} accepted" }
+
+    sign_in("ed")
+    expect send("ed", "DISPUTES") == "OK 0"
+  })
+}
+
 // This runs many times, each with a different fault inside `simulate`.
 test "whatever fails, a confirmed report is kept, and a retry is counted once" {
   with_server(() => {
