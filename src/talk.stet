@@ -64,6 +64,7 @@ fn answer_requests(edit connection: listener.Connection, client: Client) {
     }
 
     connection.send("{reply}\n")
+    connection.flush()  // Otherwise it would be held back while the requests behind it are saved.
   }
 }
 
