@@ -66,4 +66,7 @@ def check_room_after(last_words):
         server.wait()
 
 
-check_room_after(f"AUTH {token('wire')}\n")
+# A client may stop before it signs in, right after that, after a request or partway through one.
+AUTH = f"AUTH {token('wire')}\n"
+for last_words in ["", AUTH, AUTH + "REPORT north/1 ann=1 bob=2\n", AUTH + "REPORT nor"]:
+    check_room_after(last_words)
