@@ -30,4 +30,5 @@
 - A count of more than 12 digits is refused as malformed, and isn't held.
 - A region's verdict is about the lead within that region. Each page of a listing is from one moment, but two pages may not be.
 - The server closes a connection after a failed sign-in, a line over 4,096 bytes or `ERR down`, and after a minute's silence before sign-in or 12 hours' after it.
+- When the server is full of connections, a new client takes the place of a source that has been silent for 5 seconds. An editor keeps theirs.
 - Each editor's command is written to the log with their name, before it's carried out. If it's refused, a second line says so. Reads and lines that don't parse aren't logged, and no token ever is.

@@ -46,6 +46,9 @@ pub fn handle_connection(edit connection: listener.Connection, tokens: access.To
   })
 
   connection.idle_timeout = 12h  // A reporter may wait most of the night for the next count.
+
+  // Otherwise a feed that leaks connections could fill the listener for all of that time.
+  if client is :source(_) { connection.evict_when_full = :any_idle }
   answer_requests(edit connection, client)
 }
 
