@@ -38,6 +38,10 @@ pub fn judge(total: Totals) -> Lead {
   claim if result.verdict is :out_of_reach { result.margin > total.outstanding }
   claim (result.verdict is :out_of_reach) == (result.margin > total.outstanding + total.at_stake)
 
+  // The other verdicts are as README.md says too, which leaves `disputed` for the rest.
+  claim (result.verdict is :tied) == (result.margin == 0)
+  claim (result.verdict is :in_reach) == (0 < result.margin <= total.outstanding)
+
   leader = total.votes.find_max_by(votes => votes) else panic("there are candidates")
   var runner_up = if leader == 0 { 1 } else { 0 }
   for at, votes in total.votes {
