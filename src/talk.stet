@@ -90,6 +90,19 @@ fn respond(client: Client, request: Request) -> Text {
   // A write is confirmed only once the store has said that it's on disk.
   claim if succeeds and request is not :query(_) { saved_state.Database.change returned _ }
 
+  // What's carried out is what was asked for, and nothing is confirmed without being carried out.
+  claim before queries.run(_, query) { request == :query(query) }
+  claim before commands.run(_, command) { request == :command(command) }
+  claim before State.file(_, source, place, votes) {
+    client == :source(source)
+      and request is :report(named, given)
+      and named == place
+      and given == votes
+  }
+
+  claim if succeeds and request is :command(_) { commands.run returned _ }
+  claim if succeeds and request is :report(_, _) { State.file returned _ }
+
   match (client, request) {
     // A read runs in a task of its own, so that a long one doesn't hold up other clients.
     (:editor(_), :query(query)) =>
