@@ -1,5 +1,6 @@
 // The requests that write. Each one edits a draft of the State, which is discarded if the request
 // is refused, so none has to undo its earlier edits.
+import ./precincts { Precinct }
 import ./protocol { Command }
 import ./reports { Report }
 import ./state { State }
@@ -8,6 +9,13 @@ import ./values { Name, Place, Votes }
 pub fn run(edit state: State, command: Command) {
   // It does what it says.
   claim if succeeds { is_carried_out(command, state) }
+
+  // A command about a listed precinct is refused only for a reason that NOTES.md gives.
+  claim every place: Place {
+    if names_place(command, place) and (old state).precincts.row(place) is some(precinct) {
+      succeeds == is_in_order(command, precinct)
+    }
+  }
 
   // It leaves alone whatever it doesn't name.
   claim command is :open(_) or state.candidates == old state.candidates
@@ -107,6 +115,21 @@ spec fn is_carried_out(command: Command, state: State) -> Bool {
     :mark_final(place, id) =>
       reports_at(state, place).any(report => report.id == id and report.status is :final)
     :reopen(place) => reports_at(state, place).all(report => report.status is not :final)
+  }
+}
+
+spec fn is_in_order(command: Command, precinct: Precinct) -> Bool {
+  reports = precinct.reports
+  match command {
+    :set_precinct(_, registered) =>
+      reports.all(report => report.status is not :final or report.counts.sum() <= registered)
+    :drop(_) => reports.all(report => report.status is :rejected)
+    :accept(_, id) => precinct.report_with(id) is some(report)
+      and (report.status is :accepted | :final or precinct.has_room_for(report))
+    :mark_final(_, id) => precinct.report_with(id) is some(report)
+      and (report.status is :final or precinct.has_room_for(report))
+    :reject(_, id) => precinct.report_with(id) is not none
+    :reopen(_) | :open(_) | :rank(_, _) | :unrank(_) => true
   }
 }
 

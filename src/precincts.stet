@@ -259,12 +259,12 @@ spec fn is_restated(report: Report, was: Report, status: Status) -> Bool {
   report == Report { ..was, status }
 }
 
-spec fn Precinct.report_with(self, id: ReportId) -> Report? {
+pub spec fn Precinct.report_with(self, id: ReportId) -> Report? {
   @reports.first_where(report => report.id == id)
 }
 
 // Whether an editor may make this report count.
-spec fn Precinct.has_room_for(self, report: Report) -> Bool {
+pub spec fn Precinct.has_room_for(self, report: Report) -> Bool {
   report.counts.sum() <= @registered and @reports.all(other => other.status is not :final)
 }
 
