@@ -6,6 +6,10 @@
 - **Does a better rank beat a fuller count?** Yes, unless the better source has counted nothing. Otherwise a stray digit from any reporter would replace the official count. Sources that should race each other can share a rank.
 - **Is a lead out of reach if it rests on disputed precincts?** Not if they could overturn it. That's stricter than the spec asks.
 - **May a source learn anything from its reply?** A little, about that precinct alone. The id counts everyone's reports there, and the reason for a hold depends on the registration and the chosen report, so a ranked source could work those out by trial. Rule 6 is taken to allow that, since a reporter needs to know what to check.
+- **May a source withdraw a report that's held for an editor?** Yes: any new report from it replaces its held ones there, so that a reporter can mend a typo. But a restarted feed's zeros then erase a count above registration that no editor has seen, which can turn `disputed` into `out_of_reach`. And after a registration is lowered by mistake, the next report isn't checked against the one that was held. The alternative is that each hold waits for `ACCEPT` or `REJECT`.
+- **Should going back to the last accepted count withdraw one too?** It doesn't, since that's a repeat, and a late retry mustn't erase a hold. So a feed that replays its earlier counts leaves those precincts disputed, until it has a new count or an editor rules.
+- **Should a rejection outlast `DROP`?** It doesn't, and rule 4 is taken to allow that. If the precinct is added again, a feed's repeat of the rejected count can be accepted. Its ids start from 1 too, so an editor who hasn't looked since could `FINAL` a report that they never saw. The alternative is to keep dropped precincts' reports, or to refuse `DROP` once there's been one.
+- **Should each source have a limit on its connections?** There's none, since a feed may need many. Idle ones make room for others, but a source that keeps thousands busy can shut out new clients, until the server is restarted without its token.
 - **How many races are there?** One for each server, and each ballot has one vote.
 
 ## Rules that must always hold
@@ -18,10 +22,9 @@
 7. Whatever the desk has confirmed survives a crash.
 
 ## Other rules that a user would notice
-- A source's new report replaces its own held ones in that precinct. An editor's decision about a report that has been replaced gets `ERR gone`.
+- An editor's decision about a report that has been replaced gets `ERR gone`.
 - Accepting a report discards its source's earlier one, so rejecting it afterward doesn't bring that back.
 - A rejected report is kept, so repeating it doesn't get it counted. An editor can still accept it.
-- `DROP` forgets a precinct's rejected reports. If it's added again, its ids start from 1, and a repeat of one of those reports is judged afresh.
 - Lowering a registration holds every accepted report that no longer fits, and raising it frees none. Lowering it below a final report gets `ERR final`, until the precinct is reopened.
 - While a precinct has a final report, no other can be accepted by an editor or made final. Rejecting the final report reopens the precinct.
 - `FINAL` doesn't settle the precinct's other reports. Any that are held, or have more votes, keep it disputed until they're rejected.
@@ -31,4 +34,4 @@
 - A region's verdict is about the lead within that region. Each page of a listing is from one moment, but two pages may not be.
 - The server closes a connection after a failed sign-in, a line over 4,096 bytes or `ERR down`, and after a minute's silence before sign-in or 12 hours' after it.
 - When the server is full of connections, a new client takes the place of a source that has been silent for 5 seconds. An editor keeps theirs.
-- Each editor's command is written to the log with their name, before it's carried out. If it's refused, a second line says so. Reads and lines that don't parse aren't logged, and no token ever is.
+- Each editor's command is written to the log with their name, before it's carried out. If it's refused, a second line says so. Reads and lines that don't parse aren't logged. Nor is a token, unless an editor types it where a name goes and it's spelled like one.

@@ -19,7 +19,7 @@ pub type Precinct {
     if report.status is :accepted | :final { report.counts.sum() <= @registered }
   }
 
-  // No id is used twice, so an editor's decision can only reach the report that they saw.
+  // No id is used twice, so short of a DROP, a decision can only reach the report that was seen.
   claim every method { @reports_filed >= old @reports_filed }
   claim every report in @reports { Int(report.id) <= @reports_filed }
   claim every at in 1..@reports.size { Int(@reports[at - 1].id) < Int(@reports[at].id) }
