@@ -1,16 +1,9 @@
 # Notes
 
 ## Open questions about the spec
-- **When does a precinct have no ballots left?** The spec gives only registration totals, and turnout is never 100%. So every registered voter who isn't counted yet is outstanding, until an editor marks a report final. No source can do that.
-- **May an editor accept a count above registration?** Not as it stands. The editor has to raise the registration first, so that the most that could remain is always known.
-- **Does a better rank beat a fuller count?** Yes, unless the better source has counted nothing. Otherwise a stray digit from any reporter would replace the official count. Sources that should race each other can share a rank.
-- **Is a lead out of reach if it rests on disputed precincts?** Not if they could overturn it. That's stricter than the spec asks.
-- **May a source learn anything from its reply?** A little, about that precinct alone. The id counts everyone's reports there, and the reason for a hold depends on the registration and the chosen report, so a ranked source could work those out by trial. Rule 6 is taken to allow that, since a reporter needs to know what to check.
 - **May a source withdraw a report that's held for an editor?** Yes: any new report from it replaces its held ones there, so that a reporter can mend a typo. But a restarted feed's zeros then erase a count above registration that no editor has seen, which can turn `disputed` into `out_of_reach`. And after a registration is lowered by mistake, the next report isn't checked against the one that was held. The alternative is that each hold waits for `ACCEPT` or `REJECT`.
 - **Should going back to the last accepted count withdraw one too?** It doesn't, since that's a repeat, and a late retry mustn't erase a hold. So a feed that replays its earlier counts leaves those precincts disputed, until it has a new count or an editor rules.
 - **Should a rejection outlast `DROP`?** It doesn't, and rule 4 is taken to allow that. If the precinct is added again, a feed's repeat of the rejected count can be accepted. Its ids start from 1 too, so an editor who hasn't looked since could `FINAL` a report that they never saw. The alternative is to keep dropped precincts' reports, or to refuse `DROP` once there's been one.
-- **Should each source have a limit on its connections?** There's none, since a feed may need many. Idle ones make room for others, but a source that keeps thousands busy can shut out new clients, until the server is restarted without its token.
-- **How many races are there?** One for each server, and each ballot has one vote.
 
 ## Rules that must always hold
 1. Every total is the exact sum of one chosen report per precinct.
@@ -22,6 +15,18 @@
 7. Whatever the desk has confirmed survives a crash.
 
 ## Other rules that a user would notice
+The owner has decided these:
+- Every registered voter who isn't counted yet is outstanding, until an editor marks a report final. No source can do that.
+- An editor can't accept a count above registration without raising the registration first, so that the most that could remain is always known.
+- A better rank beats a fuller count, unless the better source has counted nothing. Sources that should race each other can share a rank.
+- A lead isn't out of reach if the disputed precincts could overturn it.
+- A source may learn about a precinct from the replies to its own reports there. The id counts everyone's reports, and the reason for a hold depends on the registration and the chosen report, so it could work those out by trial. Rule 6 allows that.
+- A source has no limit on its connections.
+- A server has one race, and each ballot has one vote.
+- The thresholds for typos stay as README.md gives them, and its advice on a token that's typed as a name is enough.
+- The claim in src/main.stet that nothing else uses the store has three approved exceptions: answering a request, opening the store and its upkeep.
+
+These follow from the design:
 - An editor's decision about a report that has been replaced gets `ERR gone`.
 - Accepting a report discards its source's earlier one, so rejecting it afterward doesn't bring that back.
 - A rejected report is kept, so repeating it doesn't get it counted. An editor can still accept it.
