@@ -21,6 +21,83 @@ test "a source's correction replaces its held report, and nobody else's" {
   expect desk.statuses() == "1 held:over_registration, 3 accepted"
 }
 
+test "a count above registration keeps the race disputed, whatever its source sends next" {
+  var desk = Desk.opened()
+  desk.run(["PRECINCT south/1 300"])
+  expect desk.report("county", 800, 100) == "OK 1 accepted"
+  for (ann, bob, reply) in [
+    (300, 1_100, "OK 2 held:over_registration"),
+    (0, 0, "OK 3 accepted"),
+    (790, 100, "OK 4 accepted"),
+  ] {
+    expect desk.report("wire", ann, bob) == reply
+    expect desk.ask("TOTAL").contains(
+      " disputed=1 counted=900 outstanding=400 at_stake=2200 leader=ann lead=700 verdict=disputed "
+    )
+  }
+
+  desk.run(["REJECT north/1 2"])
+  expect desk.ask("TOTAL").contains(
+    " disputed=0 counted=900 outstanding=400 at_stake=0 leader=ann lead=700 verdict=out_of_reach "
+  )
+}
+
+test "a count above registration gives way only to another, even once the registration is raised" {
+  var desk = Desk.opened()
+  expect desk.report("wire", 600, 500) == "OK 1 held:over_registration"
+  expect desk.report("wire", 700, 600) == "OK 2 held:over_registration"
+  expect desk.statuses() == "2 held:over_registration"
+  desk.run(["PRECINCT north/1 2000"])
+  expect desk.report("wire", 750, 650) == "OK 3 accepted"
+  expect desk.statuses() == "2 held:over_registration, 3 accepted"
+  expect desk.field("SHOW north/1", "report") == "3"
+  expect desk.field("SHOW north/1", "dispute") == "held"
+}
+
+test "a count that was held by a slip in the registration waits for an editor" {
+  var desk = Desk.opened()
+  expect desk.report("county", 520, 180) == "OK 1 accepted"
+  desk.run(["PRECINCT north/1 100", "PRECINCT north/1 1000"])
+  expect desk.report("county", 180, 520) == "OK 2 accepted"
+  expect desk.statuses() == "1 held:over_registration, 2 accepted"
+  expect desk.ask("DISPUTES").starts_with("OK 1\nnorth/1 ")
+  desk.run(["ACCEPT north/1 1"])
+  expect desk.statuses() == "1 accepted"
+  expect desk.field("SHOW north/1", "dispute") == "none"
+}
+
+test "a hold of another kind can't be withdrawn while a lowered registration is below it" {
+  var desk = Desk.opened()
+  expect desk.report("wire", 60, 40) == "OK 1 accepted"
+  expect desk.report("wire", 600, 40) == "OK 2 held:jump"
+  desk.run(["PRECINCT north/1 639"])
+  expect desk.report("wire", 61, 40) == "OK 3 accepted"
+  expect desk.statuses() == "2 held:jump, 3 accepted"
+  desk.run(["PRECINCT north/1 640"])
+  expect desk.report("wire", 62, 40) == "OK 4 accepted"
+  expect desk.statuses() == "4 accepted"
+}
+
+test "a restarted feed's zeros withdraw nothing, but its next count does" {
+  var desk = Desk.opened()
+  expect desk.report("county", 800, 100) == "OK 1 accepted"
+  expect desk.report("wire", 100, 800) == "OK 2 held:swapped"
+  expect desk.report("wire", 0, 0) == "OK 3 accepted"
+  expect desk.statuses() == "1 accepted, 2 held:swapped, 3 accepted"
+  expect desk.field("SHOW north/1", "dispute") == "held"
+  expect desk.report("wire", 800, 100) == "OK 4 accepted"
+  expect desk.statuses() == "1 accepted, 4 accepted"
+  expect desk.field("SHOW north/1", "dispute") == "none"
+}
+
+test "zeros withdraw nothing when they're held themselves" {
+  var desk = Desk.opened()
+  expect desk.report("wire", 60, 40) == "OK 1 accepted"
+  expect desk.report("wire", 600, 40) == "OK 2 held:jump"
+  expect desk.report("wire", 0, 0) == "OK 3 held:decrease"
+  expect desk.statuses() == "1 accepted, 2 held:jump, 3 held:decrease"
+}
+
 test "a repeat gets the same answer and changes nothing" {
   var desk = Desk.opened()
   for _ in 0..2 {
