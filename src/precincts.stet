@@ -85,6 +85,21 @@ pub fn Precinct.file(edit self, source: Name, counts: Counts, ranking: Ranking) 
   claim if counts.sum() > @registered { result.status is :held(_) | :rejected }
   claim if result.status is :rejected | :final { (old @reports).has(result) }
 
+  // Whatever is sent, a source that has a count above registration waiting for an editor still has
+  // one afterward. So if it's ranked, the precinct stays disputed.
+  claim every was in old @reports {
+    if is_held_above(was, @registered) {
+      @reports.any(report => report.source == was.source and is_held_above(report, @registered))
+    }
+  }
+
+  // The zeros that a feed sends as it restarts withdraw nothing.
+  claim if counts.sum() == 0 {
+    every report in old @reports {
+      if report.status is :held(_) { @reports.has(report) }
+    }
+  }
+
   // A source can't alter another's reports, or undo a rejection.
   claim every report in old @reports {
     if report.source != source or report.status is :rejected { @reports.has(report) }
@@ -253,6 +268,12 @@ fn Precinct.position_of(self, id: ReportId) -> Int {
 // ## Terms for claims
 
 spec fn is_countable(report: Report) -> Bool { report.status is :accepted | :final }
+
+// Whether the report was held for being above registration, or is held and is above it now.
+spec fn is_held_above(report: Report, registered: Int) -> Bool {
+  report.status is :held(reason)
+    and (reason is :over_registration or report.counts.sum() > registered)
+}
 
 // Whether `report` is `was` with this status.
 spec fn is_restated(report: Report, was: Report, status: Status) -> Bool {
