@@ -12,6 +12,7 @@ type Position = Int where 0 <= it <= 3  // On a shorter ballot, this wraps aroun
 type Step =
   | report(precinct: Three, source: Three, tens: [Tens; 4])
   | report_more(precinct: Three, source: Three, more: [Three; 4], slip: Slip?)
+  | zeros(precinct: Three, source: Three)
   | repeat(precinct: Three, pick: Three)
   | register(precinct: Three, tens: Tens)
   | rank(source: Three, rank: Three)  // A rank of 0 removes the source.
@@ -79,9 +80,9 @@ fn Mark.text(self) -> Text {
   }
 }
 
-fn Sheet.replace(edit self, source: Int, is_replaced: fn(Mark) -> Bool) {
+fn Sheet.replace(edit self, source: Int, is_replaced: fn(Entry) -> Bool) {
   for edit entry in @entries {
-    if entry.source == source and is_replaced(entry.mark) { entry.mark = :replaced }
+    if entry.source == source and is_replaced(entry) { entry.mark = :replaced }
   }
 }
 
@@ -121,7 +122,15 @@ fn Sheet.report(edit self, source: Int, votes: List<Int>, ranks: [Int]) -> Text 
   }
 
   mark = @mark_for(source, votes, ranks)
-  @replace(source, earlier => earlier is :held(_) or (earlier == :accepted and mark == :accepted))
+  registered = @registered
+  @replace(source, earlier => match earlier.mark {
+    :held(reason) if reason == "over_registration" or earlier.votes.sum() > registered =>
+      votes.sum() > registered
+    :held(_) => votes.any(count => count > 0)
+    :accepted => mark == :accepted
+    :rejected | :final | :replaced => false
+  })
+
   @entries.push(Entry { id: @entries.size + 1, source, votes, mark })
   "OK {@entries.size} {mark.text()}"
 }
@@ -138,7 +147,7 @@ fn Sheet.decide(edit self, at: Int, decision: Decision) -> Text {
   if entry.mark == :final or (entry.mark == :accepted and decision == :accept) { return "OK" }
   if entry.votes.sum() > @registered { return "ERR too_many" }
   if @entries.any(other => other.mark == :final) { return "ERR final" }
-  @replace(entry.source, earlier => earlier == :accepted)
+  @replace(entry.source, earlier => earlier.mark == :accepted)
   @entries[at].mark = if decision == :final { :final } else { :accepted }
   "OK"
 }
@@ -203,6 +212,7 @@ fn Model.take_step(edit self, edit desk: Desk, step: Step) {
 
       @report(edit desk, precinct, source, mistyped(votes, slip))
     }
+    :zeros(precinct, source) => @report(edit desk, precinct, source, List.filled(@ballot_size, 0))
     :repeat(precinct, pick) => {
       entry = copy @sheets[precinct].entries.reversed().get(pick) else return
       @report(edit desk, precinct, entry.source, entry.votes)

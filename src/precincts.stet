@@ -7,8 +7,7 @@ import ./reports { HoldReason, Report, ReportId, Status }
 import ./typos
 import ./values { Counts, Name, Registered }
 
-// A source's held reports last until its next one, and its rejected ones are kept, so that a feed
-// can't undo a rejection by repeating itself.
+// Rejected reports are kept, so that a feed can't undo a rejection by repeating itself.
 pub type Precinct {
   pub readonly registered: Registered,
   pub readonly reports: List<Report> = [],
@@ -119,7 +118,7 @@ pub fn Precinct.file(edit self, source: Name, counts: Counts, ranking: Ranking) 
   }
 
   // A new report gets an id that no other has ever had. It's accepted unless there's a reason to
-  // hold it, and it replaces just the source's held reports, and if it's accepted, its last count.
+  // hold it, and it replaces just the reports that `is_replaced` says.
   claim if not (old @reports).any(kept => kept.source == source and kept.counts == counts) {
     Int(result.id) > old @reports_filed
       and if (old self).due_hold(source, counts, ranking) is some(reason) {
@@ -131,10 +130,7 @@ pub fn Precinct.file(edit self, source: Name, counts: Counts, ranking: Ranking) 
 
   claim if not (old @reports).has(result) {
     every report in old @reports {
-      @reports.has(report)
-        != (report.source == source
-          and (report.status is :held(_)
-            or (report.status is :accepted and result.status is :accepted)))
+      @reports.has(report) != is_replaced(report, result, @registered)
     }
   }
 
@@ -149,14 +145,31 @@ pub fn Precinct.file(edit self, source: Name, counts: Counts, ranking: Ranking) 
   @reports_filed += 1
   report = Report { id: ReportId(@reports_filed), source, counts, status }
 
-  // The source's last good count stays in place until there's a better one.
-  @reports.retain(kept => {
-    kept.source != source or kept.status is :rejected or (kept.stands() and not report.stands())
-  })
-
+  @reports.retain(kept => not replaces(report, kept, @registered))
   prove ids_rise(@reports)
   @reports.push(report)
   report
+}
+
+// Whether a new report takes the place of an earlier one.
+fn replaces(report: Report, earlier: Report, registered: Registered) -> Bool {
+  if earlier.source != report.source { return false }
+  match earlier.status {
+    // The source's last good count stays in place until there's a better one.
+    :accepted | :final => report.stands()
+    :held(_) => report.ballots() > registered or may_withdraw(report, earlier, registered)
+    :rejected => false
+  }
+}
+
+// A source may take back a likely typo, but only an editor settles a count above registration. A
+// feed sends zeros whenever it restarts, so those aren't a correction.
+fn may_withdraw(report: Report, earlier: Report, registered: Registered) -> Bool {
+  earlier.source == report.source
+    and earlier.status is :held(reason)
+    and reason is not :over_registration
+    and earlier.ballots() <= registered
+    and report.ballots() > 0
 }
 
 fn Precinct.reason_to_hold(self, source: Name, counts: Counts, ranking: Ranking) -> HoldReason? {
@@ -273,6 +286,14 @@ spec fn is_countable(report: Report) -> Bool { report.status is :accepted | :fin
 spec fn is_held_above(report: Report, registered: Int) -> Bool {
   report.status is :held(reason)
     and (reason is :over_registration or report.counts.sum() > registered)
+}
+
+// What README.md says that a new report replaces.
+spec fn is_replaced(was: Report, filed: Report, registered: Int) -> Bool {
+  if was.source != filed.source { return false }
+  if is_held_above(was, registered) { return filed.status == :held(:over_registration) }
+  if was.status is :held(_) { return filed.counts.sum() > 0 }
+  was.status is :accepted and filed.status is :accepted
 }
 
 // Whether `report` is `was` with this status.

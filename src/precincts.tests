@@ -15,10 +15,19 @@ test "a count above registration is held, and the source's last good count stays
 
 test "a source's correction replaces its held report, and nobody else's" {
   var desk = Desk.opened()
+  expect desk.report("rita", 60, 40) == "OK 1 accepted"
+  expect desk.report("wire", 600, 40) == "OK 2 held:jump"
+  expect desk.report("county", 900, 40) == "OK 3 held:jump"
+  expect desk.report("county", 90, 40) == "OK 4 accepted"
+  expect desk.statuses() == "1 accepted, 2 held:jump, 4 accepted"
+}
+
+test "a source's correction doesn't replace a count above registration" {
+  var desk = Desk.opened()
   expect desk.report("wire", 9_000, 40) == "OK 1 held:over_registration"
   expect desk.report("county", 999_999_999_999, 40) == "OK 2 held:over_registration"
   expect desk.report("county", 90, 40) == "OK 3 accepted"
-  expect desk.statuses() == "1 held:over_registration, 3 accepted"
+  expect desk.statuses() == "1 held:over_registration, 2 held:over_registration, 3 accepted"
 }
 
 test "a count above registration keeps the race disputed, whatever its source sends next" {
