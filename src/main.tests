@@ -172,6 +172,36 @@ test "a feed that sends a batch, and after a crash what wasn't confirmed, causes
   })
 }
 
+test "a feed that replays its night leaves no dispute, even after a power failure" {
+  with_server(() => {
+    open_desk()
+    for (votes, reply) in [
+      ("ann=60 bob=40", "OK 1 accepted"),
+      ("ann=120 bob=90", "OK 2 accepted"),
+      ("ann=300 bob=200", "OK 3 accepted"),
+      ("ann=0 bob=0", "OK 4 held:decrease"),
+      ("ann=60 bob=40", "OK 5 held:decrease"),
+      ("ann=120 bob=90", "OK 6 held:decrease"),
+      ("ann=300 bob=200", "OK 3 accepted"),
+    ] {
+      expect send("wire", "REPORT north/1 {votes}") == reply
+    }
+
+    expect send("eve", "DISPUTES") == "OK 0"
+    power_loss()
+    start([])
+    sign_in("ed")
+    expect send("ed", "DISPUTES") == "OK 0"
+    expect send("ed", "ACCEPT north/1 6").starts_with("ERR gone ")
+
+    expect send("ed", "FINAL north/1 3") == "OK"
+    expect send("retry", "AUTH {token("wire")}") == "OK source wire"
+    expect send("retry", "REPORT north/1 ann=120 bob=90") == "OK 7 held:decrease"
+    expect send("retry", "REPORT north/1 ann=300 bob=200") == "OK 3 final"
+    expect send("ed", "TOTAL").contains(" closed=1 disputed=0 ")
+  })
+}
+
 // This runs many times, each with a different fault inside `simulate`.
 test "whatever fails, a confirmed report is kept, and a retry is counted once" {
   with_server(() => {

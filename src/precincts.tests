@@ -115,6 +115,37 @@ test "a repeat gets the same answer and changes nothing" {
   }
 }
 
+test "a late retry doesn't withdraw a hold that gives someone more votes" {
+  var desk = Desk.opened()
+  (ann, bob, reason) = each((600, 40, "jump"), (10, 41, "swapped"))
+  expect desk.report("wire", 60, 40) == "OK 1 accepted"
+  expect desk.report("wire", ann, bob) == "OK 2 held:{reason}"
+  expect desk.report("wire", 60, 40) == "OK 1 accepted"
+  expect desk.statuses() == "1 accepted, 2 held:{reason}"
+}
+
+test "a repeat withdraws neither another source's hold, nor one that was above registration" {
+  var desk = Desk.opened()
+  _ = desk.report("wire", 60, 40)
+  desk.run(["PRECINCT north/1 99", "PRECINCT north/1 1000"])
+  _ = desk.report("wire", 120, 90)
+  _ = desk.report("county", 60, 40)
+  _ = desk.report("county", 30, 20)
+  expect desk.report("wire", 120, 90) == "OK 2 accepted"
+  expect desk.statuses() == "1 held:over_registration, 2 accepted, 3 accepted, 4 held:decrease"
+}
+
+test "a repeat of a held or rejected report withdraws nothing" {
+  var desk = Desk.opened()
+  _ = desk.report("wire", 300, 200)
+  _ = desk.report("wire", 120, 90)
+  _ = desk.report("wire", 0, 0)
+  expect desk.report("wire", 120, 90) == "OK 2 held:decrease"
+  desk.run(["REJECT north/1 1"])
+  expect desk.report("wire", 300, 200) == "OK 1 rejected"
+  expect desk.statuses() == "1 rejected, 2 held:decrease, 3 held:decrease"
+}
+
 test "lowering the registration holds a count that no longer fits, and raising it frees none" {
   var desk = Desk.opened()
   expect desk.report("county", 60, 40) == "OK 1 accepted"
