@@ -14,6 +14,7 @@ type Step =
   | report_more(precinct: Three, source: Three, more: [Three; 4], slip: Slip?)
   | zeros(precinct: Three, source: Three)
   | repeat(precinct: Three, pick: Three)
+  | replay(precinct: Three, source: Three)
   | register(precinct: Three, tens: Tens)
   | rank(source: Three, rank: Three)  // A rank of 0 removes the source.
   | decide(precinct: Three, pick: Three, decision: Decision)
@@ -217,6 +218,7 @@ fn Model.take_step(edit self, edit desk: Desk, step: Step) {
       entry = copy @sheets[precinct].entries.reversed().get(pick) else return
       @report(edit desk, precinct, entry.source, entry.votes)
     }
+    :replay(precinct, source) => @replay(edit desk, precinct, source)
     :register(precinct, tens) => {
       registered = 5 * @ballot_size * tens
       reply = desk.ask("PRECINCT {places[precinct]} {registered}")
@@ -246,6 +248,21 @@ fn Model.take_step(edit self, edit desk: Desk, step: Step) {
       desk.run(["PRECINCT {places[precinct]} 1000"])
     }
   }
+}
+
+// Sends a source's earlier counts again, up to the one that stands. Whatever the model says of each
+// reply, the desk mustn't end up with a report or a dispute that it didn't have.
+fn Model.replay(edit self, edit desk: Desk, precinct: Int, source: Int) {
+  sent = @sheets[precinct].entries.filter(entry => entry.source == source)
+  latest = sent.first_where(entry => entry.mark is :accepted | :final) else return
+  show = "SHOW {places[precinct]}"
+  before = desk.ask(show)
+  for entry in sent.filter(entry => is_within(entry.votes, latest.votes)) + [latest] {
+    @report(edit desk, precinct, source, entry.votes)
+  }
+
+  expect desk.ask(show).lines()[2..].all(line => before.lines().has(line))
+  if before.contains(" dispute=none ") { expect desk.field(show, "dispute") == "none" }
 }
 
 fn mistyped(take votes: List<Int>, slip: Slip?) -> List<Int> {

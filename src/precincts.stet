@@ -210,6 +210,25 @@ fn Precinct.reason_to_hold(self, source: Name, counts: Counts, ranking: Ranking)
   none
 }
 
+// Nothing calls this. It's a proof that a source can replay its earlier counts, ending with the one
+// that stands, and leave no new dispute: no report is added or altered, and only holds are removed.
+pub fn Precinct.replay(edit self, earlier: [Counts], latest: Report, ranking: Ranking) {
+  require @reports.has(latest) and latest.stands()
+  require every counts in earlier { typos.could_follow(latest.counts, counts) }
+
+  // `file` never keeps a count twice for one source.
+  require every kept in @reports {
+    if kept.source == latest.source and kept.counts == latest.counts { kept == latest }
+  }
+
+  claim every report in @reports { (old @reports).has(report) }
+  claim every was in old @reports { was.status is :held(_) or @reports.has(was) }
+
+  for counts in earlier { _ = @file(latest.source, counts, ranking) }
+
+  _ = @file(latest.source, latest.counts, ranking)
+}
+
 // ## What editors do
 
 pub fn Precinct.accept(edit self, id: ReportId) {
