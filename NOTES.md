@@ -2,7 +2,6 @@
 
 ## Open questions about the spec
 - **May a source withdraw a `swapped`, `jump` or other hold that a lowered registration has put above registration?** The owner said that holds of those kinds are withdrawn by the next report, and also gave rule 8. Here they clash, and rules 2 and 8 win: the report keeps its status, but is treated as `over_registration` for as long as it's above registration.
-- **Should going back to the last accepted count withdraw one too?** It doesn't, since that's a repeat, and a late retry mustn't erase a hold. So a feed that replays its earlier counts leaves those precincts disputed, until it has a new count or an editor rules.
 - **Should a rejection outlast `DROP`?** It doesn't, and rule 4 is taken to allow that. If the precinct is added again, a feed's repeat of the rejected count can be accepted. Its ids start from 1 too, so an editor who hasn't looked since could `FINAL` a report that they never saw. The alternative is to keep dropped precincts' reports, or to refuse `DROP` once there's been one.
 
 ## Rules that must always hold
@@ -14,6 +13,7 @@
 6. Only editors run the desk or read it, and a source reports only under its own name.
 7. Whatever the desk has confirmed survives a crash.
 8. Once a ranked source's count above registration is held, its precinct stays disputed until an editor acts, whatever any source sends.
+9. Replaying a run of rising counts, up to the source's accepted one, leaves no new dispute.
 
 ## Other rules that a user would notice
 The owner has decided these:

@@ -116,10 +116,19 @@ fn Sheet.mark_for(self, source: Int, votes: [Int], ranks: [Int]) -> Mark {
 // Returns the reply that the source should get.
 fn Sheet.report(edit self, source: Int, votes: List<Int>, ranks: [Int]) -> Text {
   if ranks[source] == 0 { return "ERR unranked" }
-  for entry in @entries {
-    if entry.mark != :replaced and entry.source == source and entry.votes == votes {
-      return "OK {entry.id} {entry.mark.text()}"
+  repeated = @entries.first_where(
+    entry => entry.mark != :replaced and entry.source == source and entry.votes == votes
+  )
+  if repeated is some(entry) {
+    if entry.mark is :accepted | :final {
+      @replace(source, earlier => {
+        earlier.mark is :held(reason)
+          and reason != "over_registration"
+          and is_within(earlier.votes, votes)
+      })
     }
+
+    return "OK {entry.id} {entry.mark.text()}"
   }
 
   mark = @mark_for(source, votes, ranks)

@@ -105,11 +105,17 @@ pub fn Precinct.file(edit self, source: Name, counts: Counts, ranking: Ranking) 
   }
 
   // Nor can it free a report that's held, either by repeating it or by sending another.
+  claim every report in @reports { report == result or (old @reports).has(report) }
   claim if (old @reports).any(kept => kept.source == source and kept.counts == counts) {
-    @reports == old @reports
+    (old @reports).has(result)
   }
 
-  claim every report in @reports { report == result or (old @reports).has(report) }
+  // A repeat withdraws just the reports that `is_withdrawn` says.
+  claim if (old @reports).has(result) {
+    every report in old @reports {
+      @reports.has(report) != is_withdrawn(report, result, @registered)
+    }
+  }
 
   // It can't change the registration, or replace a final report, even its own.
   claim @registered == old @registered
@@ -134,8 +140,10 @@ pub fn Precinct.file(edit self, source: Name, counts: Counts, ranking: Ranking) 
     }
   }
 
-  // Feeds repeat themselves and clients retry, so a repeat changes nothing.
-  if @reports.first_where(kept => kept.source == source and kept.counts == counts) is some(repeat) {
+  // Feeds repeat themselves and clients retry, so a repeat isn't filed again.
+  if @reports.find_where(kept => kept.source == source and kept.counts == counts) is some(at) {
+    repeat = copy @reports[at]
+    if repeat.stands() { @withdraw_replayed(repeat) }
     return repeat
   }
 
@@ -149,6 +157,17 @@ pub fn Precinct.file(edit self, source: Name, counts: Counts, ranking: Ranking) 
   prove ids_rise(@reports)
   @reports.push(report)
   report
+}
+
+// A source that's back at the count that stands has finished any replay of its earlier ones. But
+// that repeat may only be a late retry, so a hold that gives someone more votes stays.
+fn Precinct.withdraw_replayed(edit self, repeat: Report) {
+  proof ids_keep_rising(@reports)
+  @reports.retain(kept => {
+    not (may_withdraw(repeat, kept, @registered) and typos.could_follow(repeat.counts, kept.counts))
+  })
+
+  prove ids_rise(@reports)
 }
 
 // Whether a new report takes the place of an earlier one.
@@ -214,7 +233,9 @@ fn Precinct.reason_to_hold(self, source: Name, counts: Counts, ranking: Ranking)
 // that stands, and leave no new dispute: no report is added or altered, and only holds are removed.
 pub fn Precinct.replay(edit self, earlier: [Counts], latest: Report, ranking: Ranking) {
   require @reports.has(latest) and latest.stands()
-  require every counts in earlier { typos.could_follow(latest.counts, counts) }
+  require every counts in earlier {
+    counts.size == latest.counts.size and typos.could_follow(latest.counts, counts)
+  }
 
   // `file` never keeps a count twice for one source.
   require every kept in @reports {
@@ -224,7 +245,20 @@ pub fn Precinct.replay(edit self, earlier: [Counts], latest: Report, ranking: Ra
   claim every report in @reports { (old @reports).has(report) }
   claim every was in old @reports { was.status is :held(_) or @reports.has(was) }
 
-  for counts in earlier { _ = @file(latest.source, counts, ranking) }
+  for counts in earlier {
+    invariant @registered == old @registered
+    invariant every was in old @reports { was.status is :held(_) or @reports.has(was) }
+    invariant every report in @reports {
+      (old @reports).has(report)
+        or (is_withdrawn(report, latest, @registered) and report.counts != latest.counts)
+    }
+
+    prove not typos.has_more_for_someone(counts, latest.counts)
+    prove counts.sum() <= latest.counts.sum()
+    prove counts == latest.counts or typos.has_more_for_someone(latest.counts, counts)
+    prove counts == latest.counts or latest.counts.sum() > 0
+    _ = @file(latest.source, counts, ranking)
+  }
 
   _ = @file(latest.source, latest.counts, ranking)
 }
@@ -313,6 +347,16 @@ spec fn is_replaced(was: Report, filed: Report, registered: Int) -> Bool {
   if is_held_above(was, registered) { return filed.status == :held(:over_registration) }
   if was.status is :held(_) { return filed.counts.sum() > 0 }
   was.status is :accepted and filed.status is :accepted
+}
+
+// What README.md says that a repeat withdraws.
+spec fn is_withdrawn(was: Report, repeated: Report, registered: Int) -> Bool {
+  is_countable(repeated)
+    and repeated.counts.sum() > 0
+    and was.source == repeated.source
+    and was.status is :held(_)
+    and not is_held_above(was, registered)
+    and not typos.has_more_for_someone(was.counts, repeated.counts)
 }
 
 // Whether `report` is `was` with this status.
