@@ -90,3 +90,42 @@ test "a count above registration can't be dropped before an editor has ruled on 
   expect desk.ask("DROP north/1") == "ERR in_use"
   expect desk.statuses() == "1 held:over_registration"
 }
+
+test "a precinct that's added again has its rejected reports back, and its ids go on" {
+  var desk = Desk.opened()
+  desk.run(["PRECINCT south/1 300"])
+  expect desk.report("wire", 60, 40) == "OK 1 accepted"
+  desk.run(["REJECT north/1 1", "DROP north/1", "OPEN ann bob", "PRECINCT north/1 50"])
+  expect desk.report("county", 7, 5) == "OK 2 accepted"
+  expect desk.statuses() == "1 rejected, 2 accepted"
+  expect desk.ask("FINAL north/1 1") == "ERR too_many"
+
+  desk.run(["REJECT north/1 2", "DROP north/1", "PRECINCT north/1 1000", "ACCEPT north/1 1"])
+  expect desk.statuses() == "1 accepted, 2 rejected"
+}
+
+test "changing the candidates forgets a dropped precinct's reports, but not its ids" {
+  var desk = Desk.opened()
+  expect desk.report("wire", 60, 40) == "OK 1 accepted"
+  desk.run(["REJECT north/1 1", "DROP north/1", "OPEN ann cy", "PRECINCT north/1 1000"])
+  expect desk.statuses() == ""
+  expect desk.ask("REPORT north/1 ann=60 cy=40", "wire") == "OK 2 accepted"
+  expect desk.ask("FINAL north/1 1") == "ERR gone"
+}
+
+test "forgotten reports stay forgotten if the candidates change back, and their ids stay used" {
+  var desk = Desk.opened()
+  _ = desk.report("wire", 60, 40)
+  desk.run(["REJECT north/1 1", "DROP north/1", "OPEN bob ann", "OPEN ann bob"])
+  desk.run(["PRECINCT north/1 1000", "DROP north/1", "PRECINCT north/1 1000"])
+  expect desk.report("wire", 60, 40) == "OK 2 accepted"
+}
+
+test "a dropped precinct doesn't count towards the 50,000, and needs room to come back" {
+  var state = State.new()
+  for i in 0..50_000 { state.set_precinct(("north", "{i}"), 1) }
+
+  state.drop_precinct(("north", "1"))
+  state.set_precinct(("south", "1"), 1)
+  expect state.set_precinct(("north", "1"), 1) fails :full
+}

@@ -202,6 +202,31 @@ test "a feed that replays its night leaves no dispute, even after a power failur
   })
 }
 
+test "a dropped precinct's rejections and ids survive a power failure" {
+  with_server(() => {
+    open_desk()
+    expect send("wire", "REPORT north/1 ann=60 bob=40") == "OK 1 accepted"
+    for command in ["PRECINCT south/1 300", "REJECT north/1 1", "DROP north/1"] {
+      expect send("eve", command) == "OK"
+    }
+
+    expect send("eve", "SHOW north/1").starts_with("ERR missing ")
+    expect send("wire", "REPORT north/1 ann=60 bob=40").starts_with("ERR missing ")
+    expect send("eve", "TOTAL")
+      .contains(" precincts=1 reporting=0 closed=0 disputed=0 counted=0 outstanding=300 ")
+    for name in ["eve", "county", "wire"] { close(name) }
+
+    power_loss()
+    start([])
+    for name in ["eve", "county", "wire"] { sign_in(name) }
+
+    expect send("eve", "PRECINCT north/1 900") == "OK"
+    expect send("wire", "REPORT north/1 ann=60 bob=40") == "OK 1 rejected"
+    expect send("county", "REPORT north/1 ann=70 bob=50") == "OK 2 accepted"
+    expect send("eve", "TOTAL").contains(" counted=120 outstanding=1080 ")
+  })
+}
+
 // This runs many times, each with a different fault inside `simulate`.
 test "whatever fails, a confirmed report is kept, and a retry is counted once" {
   with_server(() => {
