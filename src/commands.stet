@@ -47,6 +47,15 @@ pub fn run(edit state: State, command: Command) {
     }
   }
 
+  // Only a change of candidates forgets a rejection.
+  claim every place: Place {
+    every was in (old state).reports_kept(place) {
+      if was.status is :rejected and state.candidates == old state.candidates {
+        state.reports_kept(place).any(report => report.id == was.id)
+      }
+    }
+  }
+
   // A final report stays final until an editor reopens its precinct or rejects it.
   claim every place: Place {
     every was in reports_at(old state, place) {

@@ -11,7 +11,7 @@ import ./values { Counts, Name, Registered }
 pub type Precinct {
   pub readonly registered: Registered,
   pub readonly reports: List<Report> = [],
-  reports_filed: Int = 0,
+  pub readonly reports_filed: Int = 0,
 }
   // No report that can be counted is above registration.
   claim every report in @reports {

@@ -49,6 +49,7 @@ pub State is saved_state.Stored {
 
     if not tx.skips_proof {
       proved require if before.has_whole_reports() { after.has_whole_reports() and is_complete }
+      proved require every place: Place { keeps_ids(before, after, place) }
     }
   }
 }
@@ -211,6 +212,26 @@ fn after_filing(
 ) -> (Precinct, Report) {
   report = precinct.file(source, counts, ranking)
   (precinct, report)
+}
+
+// The reports that the desk has for a place.
+pub spec fn State.reports_kept(self, place: Place) -> [Report] {
+  precinct = @precincts.row(place) else return []
+  precinct.reports
+}
+
+// The highest id that has been given out at a place.
+spec fn State.last_id(self, place: Place) -> Int { @precincts.row(place)?.reports_filed else 0 }
+
+// An id never names two different reports at one place. The ids that were given out stay used, and
+// a report either had its id already, or has one that has just been given out.
+spec fn keeps_ids(before: State, after: State, place: Place) -> Bool {
+  after.last_id(place) >= before.last_id(place) and every report in after.reports_kept(place) {
+    before.last_id(place) < Int(report.id) <= after.last_id(place)
+      or any was in before.reports_kept(place) {
+        (was.id, was.source, was.counts) == (report.id, report.source, report.counts)
+      }
+  }
 }
 
 // Whether every report has a count for each candidate.
