@@ -2,7 +2,6 @@
 
 ## Open questions about the spec
 - **May a source withdraw a `swapped`, `jump` or other hold that a lowered registration has put above registration?** The owner said that holds of those kinds are withdrawn by the next report, and also gave rule 8. Here they clash, and rules 2 and 8 win: the report keeps its status, but is treated as `over_registration` for as long as it's above registration.
-- **Should a rejection outlast `DROP`?** It doesn't, and rule 4 is taken to allow that. If the precinct is added again, a feed's repeat of the rejected count can be accepted. Its ids start from 1 too, so an editor who hasn't looked since could `FINAL` a report that they never saw. The alternative is to keep dropped precincts' reports, or to refuse `DROP` once there's been one.
 
 ## Rules that must always hold
 1. Every total is the exact sum of one chosen report per precinct.
@@ -14,6 +13,7 @@
 7. Whatever the desk has confirmed survives a crash.
 8. Once a ranked source's count above registration is held, its precinct stays disputed until an editor acts, whatever any source sends.
 9. Replaying a run of rising counts, up to the source's accepted one, leaves no new dispute.
+10. An id never names two different reports at one place.
 
 ## Other rules that a user would notice
 The owner has decided these:
@@ -35,7 +35,8 @@ These follow from the design:
 - While a precinct has a final report, no other can be accepted by an editor or made final. Rejecting the final report reopens the precinct.
 - `FINAL` doesn't settle the precinct's other reports. Any that are held, or have more votes, keep it disputed until they're rejected.
 - A total can fall, as when a better-ranked source is behind a worse one. Verdicts aren't saved, so a new precinct, a correction or a new dispute can withdraw `out_of_reach`.
-- `OPEN` can change the candidates only while the desk has no reports. Precincts can still be added after it.
+- `OPEN` can change the candidates only while no listed precinct has a report. That forgets the dropped precincts' rejected reports, even if the candidates are changed back, but their ids are never used again. Precincts can still be added after it.
+- A dropped precinct is `missing`, is in no total or listing, and doesn't count towards the 50,000. One that was dropped by a version that didn't keep them has lost its rejections and ids for good, and such a version can't open data that this one has saved.
 - A count of more than 12 digits is refused as malformed, and isn't held.
 - A region's verdict is about the lead within that region. Each page of a listing is from one moment, but two pages may not be.
 - The server closes a connection after a failed sign-in, a line over 4,096 bytes or `ERR down`, and after a minute's silence before sign-in or 12 hours' after it.

@@ -31,8 +31,8 @@ pub fn run(edit state: State, command: Command) {
   // No command makes up a report or alters its votes. A report only starts to count, or becomes
   // final, if the editor asks for that by its id.
   claim every place: Place {
-    every report in reports_at(state, place) {
-      any was in reports_at(old state, place) {
+    every report in state.reports_kept(place) {
+      any was in (old state).reports_kept(place) {
         (was.id, was.source, was.counts) == (report.id, report.source, report.counts)
           and may_become(was, report, command, place)
       }
@@ -174,8 +174,8 @@ spec fn may_become(was: Report, now: Report, command: Command, place: Place) -> 
   }
 }
 
-// A rejected report goes with its precinct, and an accepted one when an editor picks another from
-// the same source.
+// A rejected report leaves the list with its precinct, and an accepted one goes when an editor
+// picks another from the same source.
 spec fn may_vanish(was: Report, reports: [Report], command: Command, place: Place) -> Bool {
   match command {
     :drop(named) => named == place and was.status is :rejected

@@ -19,7 +19,7 @@ type Step =
   | rank(source: Three, rank: Three)  // A rank of 0 removes the source.
   | decide(precinct: Three, pick: Three, decision: Decision)
   | reopen(precinct: Three)
-  | drop(precinct: Three)  // If that's allowed, the precinct is then added again.
+  | drop(precinct: Three, changes_ballot: Bool)  // If that's allowed, it's then added again.
 
 type Slip = swap(Position, Position) | extra_digit(Position) | one_short(Position)
 
@@ -249,14 +249,25 @@ fn Model.take_step(edit self, edit desk: Desk, step: Step) {
         if entry.mark == :final { entry.mark = :accepted }
       }
     }
-    :drop(precinct) => {
+    :drop(precinct, changes_ballot) => {
       is_free = @sheets[precinct].entries.all(entry => entry.mark is :rejected | :replaced)
       expect desk.ask("DROP {places[precinct]}") == if is_free { "OK" } else { "ERR in_use" }
       if not is_free { return }
-      @sheets[precinct] = Sheet { registered: 1_000 }
+      expect desk.ask("SHOW {places[precinct]}") == "ERR missing"
+      if changes_ballot { @change_ballot(edit desk, dropped: precinct) }
+      @sheets[precinct].registered = 1_000
       desk.run(["PRECINCT {places[precinct]} 1000"])
     }
   }
+}
+
+// Tries to change the candidates, and then changes them back.
+fn Model.change_ballot(edit self, edit desk: Desk, dropped: Int) {
+  is_free = every at in 0..places.size { at == dropped or @report_lines(at).is_empty() }
+  expect desk.ask("OPEN eli flo") == if is_free { "OK" } else { "ERR in_use" }
+  desk.run(["OPEN {names[..@ballot_size].join(" ")}"])
+  if not is_free { return }
+  for edit entry in @sheets[dropped].entries { entry.mark = :replaced }
 }
 
 // Sends a source's earlier counts again, up to the one that stands. Whatever the model says of each

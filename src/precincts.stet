@@ -18,7 +18,7 @@ pub type Precinct {
     if report.status is :accepted | :final { report.counts.sum() <= @registered }
   }
 
-  // No id is used twice, so short of a DROP, a decision can only reach the report that was seen.
+  // No id is used twice, so a decision can only reach the report that was seen.
   claim every method { @reports_filed >= old @reports_filed }
   claim every report in @reports { Int(report.id) <= @reports_filed }
   claim every at in 1..@reports.size { Int(@reports[at - 1].id) < Int(@reports[at].id) }
@@ -312,6 +312,9 @@ pub fn Precinct.reopen(edit self) {
     if report.status is :final { report.status = :accepted }
   }
 }
+
+// Their ids stay used.
+pub fn Precinct.forget_reports(edit self) { @reports.clear() }
 
 // Puts a report in place of the one that stands for its source.
 fn Precinct.make_stand(edit self, id: ReportId, status: Status) {

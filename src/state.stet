@@ -11,10 +11,18 @@ import ./values { Counts, Name, Place, Registered, Votes }
 
 const max_precincts = 50_000
 
+// A precinct as it was when it was dropped, and the number of the ballot that its reports are for.
+data Dropped { precinct: Precinct, ballot: Int }
+
 pub type State {
   pub readonly candidates: List<Name> = [],  // This is empty until the count is opened.
   pub readonly precincts: store.Table<Place, Precinct> = store.Table(max_rows: max_precincts),
   pub ranking: Ranking = Ranking(),
+  dropped: store.Table<Place, Dropped> = store.Table(),
+
+  // This goes up whenever the candidates change. That forgets every dropped precinct's reports at
+  // once, where rewriting each could take more than one change may write.
+  ballot: Int = 0,
 }
 
 pub State is store.Tables
@@ -50,38 +58,53 @@ pub State is saved_state.Stored {
     if not tx.skips_proof {
       proved require if before.has_whole_reports() { after.has_whole_reports() and is_complete }
       proved require every place: Place { keeps_ids(before, after, place) }
+
+      // No report outlasts its candidates, even in a dropped precinct.
+      proved require if before.has_whole_reports() and after.candidates != before.candidates {
+        every place: Place { after.reports_kept(place).size == 0 }
+      }
     }
   }
 }
 
 // ## Setting up
 
-// Adds a precinct, or corrects its registration.
+// Adds a precinct, brings back one that was dropped, or corrects its registration.
 pub fn State.set_precinct(edit self, place: Place, registered: Registered) {
   if @precincts.update(place, precinct => precinct.set_registered(registered)) { return }
   if @precincts.size() >= max_precincts { fail Rejection.full }
-  @precincts.insert(place, Precinct(registered))
+  var precinct = @dropped_precinct(place) else Precinct(registered)
+  precinct.set_registered(registered)
+  @precincts.insert(place, precinct)
+  @dropped.remove(place)
 }
 
-// Removes a precinct that was added by mistake.
+fn State.dropped_precinct(self, place: Place) -> Precinct? {
+  var dropped = try @dropped.get(place)
+  if dropped.ballot < @ballot { dropped.precinct.forget_reports() }
+  dropped.precinct
+}
+
+// Removes a precinct that was added by mistake. Its rejections and ids are kept in case it returns.
 pub fn State.drop_precinct(edit self, place: Place) {
   claim succeeds
     == ((old @precincts).row(place) is some(precinct)
       and precinct.reports.all(report => report.status is :rejected))
 
-  if @precinct(place).reports.any(report => report.status is not :rejected) {
-    fail Rejection.in_use
-  }
-
+  precinct = @precinct(place)
+  if precinct.reports.any(report => report.status is not :rejected) { fail Rejection.in_use }
   @precincts.remove(place)
+  @dropped.put(place, Dropped { precinct, ballot: @ballot })
 }
 
 // Names the candidates, and starts taking reports. It can be redone until the first one arrives.
 pub fn State.open(edit self, candidates: [Name]) {
   if not (2 <= candidates.size <= values.max_candidates) { fail Rejection.ballot }
   if Set.of(candidates).size < candidates.size { fail Rejection.ballot }
-  if candidates != @candidates and @has_reports() { fail Rejection.in_use }
+  if candidates == @candidates { return }
+  if @has_reports() { fail Rejection.in_use }
   @candidates = copy candidates
+  @ballot += 1
 }
 
 fn State.has_reports(self) -> Bool {
@@ -125,6 +148,7 @@ pub fn State.file(edit self, source: Name, place: Place, votes: [(Name, Votes)])
 
   // Only its own precinct changes, and only as `Precinct.file` says.
   claim @candidates == old @candidates and identical(@ranking, old @ranking)
+  claim identical(@dropped, old @dropped) and @ballot == old @ballot
   claim every other: Place {
     other == place or @precincts.row(other) == (old @precincts).row(other)
   }
@@ -214,14 +238,19 @@ fn after_filing(
   (precinct, report)
 }
 
-// The reports that the desk has for a place.
+// The reports that the desk has for a place, even if its precinct has been dropped.
 pub spec fn State.reports_kept(self, place: Place) -> [Report] {
-  precinct = @precincts.row(place) else return []
-  precinct.reports
+  if @precincts.row(place) is some(precinct) { return precinct.reports }
+  dropped = @dropped.row(place) else return []
+  if dropped.ballot < @ballot { [] } else { dropped.precinct.reports }
 }
 
 // The highest id that has been given out at a place.
-spec fn State.last_id(self, place: Place) -> Int { @precincts.row(place)?.reports_filed else 0 }
+spec fn State.last_id(self, place: Place) -> Int {
+  if @precincts.row(place) is some(precinct) { return precinct.reports_filed }
+  dropped = @dropped.row(place) else return 0
+  dropped.precinct.reports_filed
+}
 
 // An id never names two different reports at one place. The ids that were given out stay used, and
 // a report either had its id already, or has one that has just been given out.
@@ -234,12 +263,11 @@ spec fn keeps_ids(before: State, after: State, place: Place) -> Bool {
   }
 }
 
-// Whether every report has a count for each candidate.
+// Whether every report has a count for each candidate, and none is for a ballot that's yet to come.
 spec fn State.has_whole_reports(self) -> Bool {
   every place: Place {
-    if @precincts.row(place) is some(precinct) {
-      every report in precinct.reports { report.counts.size == @candidates.size }
-    }
+    (if @dropped.row(place) is some(dropped) { dropped.ballot <= @ballot })
+      and every report in @reports_kept(place) { report.counts.size == @candidates.size }
   }
 }
 
