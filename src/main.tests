@@ -335,6 +335,33 @@ test "a held report isn't lost to a DROP at the same moment" {
   })
 }
 
+test "an editor who races a DROP never finalizes a report that came after it" {
+  with_server(() => {
+    open_desk()
+    sign_in("ed")
+    expect send("wire", "REPORT north/1 ann=60 bob=40") == "OK 1 accepted"
+    expect send("eve", "REJECT north/1 1") == "OK"
+    (decision, report) = simulate(
+      only: [],
+      () => tasks.all(
+        () => send("ed", "FINAL north/1 1"),
+        () => {
+          for command in ["DROP north/1", "PRECINCT north/1 500"] { _ = send("eve", command) }
+
+          send("county", "REPORT north/1 ann=70 bob=50")
+        },
+      ),
+    )
+    close("ed")
+    expect report.starts_with("OK 2 ")
+    if decision == "OK" {
+      expect read_votes() == "ann=60 bob=40"
+    } else {
+      expect decision.starts_with("ERR missing ") and read_votes() == "ann=70 bob=50"
+    }
+  })
+}
+
 test "a count is held if the registration drops below it at the same moment" {
   with_server(() => {
     open_desk()

@@ -112,27 +112,33 @@ def check_total(editor):
     assert f" outstanding={REGISTERED * len(PLACES) - sum(sums)} " in line, line
 
 
-server = start_server()
-try:
-    timed("setting up", lambda: at_once(set_up))
-    eve = Client("eve")
-    assert eve.send("PRECINCT one/more 1").startswith("ERR full ")
-    assert eve.send(f"OPEN {' '.join(CANDIDATES)}") == "OK"
-    timed("50,000 reports", lambda: at_once(report))
-    timed("1,000 reports on one precinct", lambda: at_once(crowd_one_precinct))
+def run(afterward=lambda: None):
+    server = start_server()
+    try:
+        timed("setting up", lambda: at_once(set_up))
+        eve = Client("eve")
+        assert eve.send("PRECINCT one/more 1").startswith("ERR full ")
+        assert eve.send(f"OPEN {' '.join(CANDIDATES)}") == "OK"
+        timed("50,000 reports", lambda: at_once(report))
+        timed("1,000 reports on one precinct", lambda: at_once(crowd_one_precinct))
 
-    check_total(eve)
-    timed("TOTAL from 100 editors", lambda: at_once(lambda _: Client("eve").listing("TOTAL")))
-    sizes = {"REGIONS": 1_000, "PRECINCTS": 50_000, "DISPUTES": 1, "SOURCES": 1_000}
-    sizes[f"SHOW {PLACES[0]}"] = 1_002
-    for command, size in sizes.items():
-        assert len(timed(command.split()[0], lambda: eve.listing(command))) == size, command
+        check_total(eve)
+        timed("TOTAL from 100 editors", lambda: at_once(lambda _: Client("eve").listing("TOTAL")))
+        sizes = {"REGIONS": 1_000, "PRECINCTS": 50_000, "DISPUTES": 1, "SOURCES": 1_000}
+        sizes[f"SHOW {PLACES[0]}"] = 1_002
+        for command, size in sizes.items():
+            assert len(timed(command.split()[0], lambda: eve.listing(command))) == size, command
 
-    server.kill()
-    server.wait()
-    server = timed("restart", start_server)
-    check_total(Client("eve"))
-    server.terminate()
-    assert server.wait(20) == 0, "the server didn't stop cleanly"
-finally:
-    server.kill()
+        server.kill()
+        server.wait()
+        server = timed("restart", start_server)
+        check_total(Client("eve"))
+        afterward()
+        server.terminate()
+        assert server.wait(20) == 0, "the server didn't stop cleanly"
+    finally:
+        server.kill()
+
+
+if __name__ == "__main__":
+    run()
