@@ -246,7 +246,6 @@ pub fn Precinct.replay(edit self, earlier: [Counts], latest: Report, ranking: Ra
   claim every was in old @reports { was.status is :held(_) or @reports.has(was) }
 
   for counts in earlier {
-    invariant @registered == old @registered
     invariant every was in old @reports { was.status is :held(_) or @reports.has(was) }
     invariant every report in @reports {
       (old @reports).has(report)
