@@ -277,10 +277,13 @@ fn Model.replay(edit self, edit desk: Desk, precinct: Int, source: Int) {
   latest = sent.first_where(entry => entry.mark is :accepted | :final) else return
   show = "SHOW {places[precinct]}"
   before = desk.ask(show)
-  for entry in sent.filter(entry => is_within(entry.votes, latest.votes)) + [latest] {
-    @report(edit desk, precinct, source, entry.votes)
+
+  // Each count goes once, or every replay would double the next one.
+  for votes in Set.of(sent.map(entry => entry.votes)) {
+    if is_within(votes, latest.votes) { @report(edit desk, precinct, source, votes) }
   }
 
+  @report(edit desk, precinct, source, latest.votes)
   expect desk.ask(show).lines()[2..].all(line => before.lines().has(line))
   if before.contains(" dispute=none ") { expect desk.field(show, "dispute") == "none" }
 }
