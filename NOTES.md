@@ -1,23 +1,28 @@
 # Notes
 
 ## Open questions about the spec
-- **May a source withdraw a `swapped`, `jump` or other hold that a lowered registration has put above registration?** The owner said that holds of those kinds are withdrawn by the next report, and also gave rule 8. Here they clash, and rules 2 and 8 win: the report keeps its status, but is treated as `over_registration` for as long as it's above registration.
+None.
 
 ## Rules that must always hold
 1. Every total is the exact sum of one chosen report per precinct.
 2. A count above registration is held for an editor, and is never in a total.
-3. A lead is labeled out of reach only when it exceeds every ballot that could remain.
+3. A lead is labeled out of reach only when it exceeds every ballot that could remain, taking only undisputed ceilings as true.
 4. A report that's held or rejected isn't counted until an editor says so.
 5. The editors' ranking decides between sources, and an editor's final report overrules it.
 6. Only editors run the desk or read it, and a source reports only under its own name.
 7. Whatever the desk has confirmed survives a crash.
-8. Once a ranked source's count above registration is held, its precinct stays disputed until an editor acts, whatever any source sends.
-9. Replaying a run of rising counts, up to the source's accepted one, leaves no new dispute.
+8. Once a ranked source's count or a trusted source's figure is held above registration, its precinct stays disputed until an editor acts, whatever any source sends.
+9. Replaying a run of rising counts or figures, up to the source's accepted one, leaves no new dispute.
 10. An id never names two different reports at one place.
+11. In a precinct that isn't closed, `counted` plus `outstanding` is either its registration, or a trusted source's accepted figure that no ranked source's count and no trusted source's figure exceeds, rejected ones aside.
+12. No figure changes which count is chosen, or any candidate's total.
+13. A desk where nobody was ever trusted answers the old requests as it did before there were figures.
 
 ## Other rules that a user would notice
 The owner has decided these:
-- Every registered voter who isn't counted yet is outstanding, until an editor marks a report final. No source can do that.
+- Every registered voter who isn't counted yet is outstanding, until a trusted source's figure of the ballots cast puts a ceiling on an undisputed precinct, or an editor marks a report final. No source can close a precinct.
+- A `swapped`, `jump` or other hold that a lowered registration has put above registration keeps its status, but is treated as `over_registration` for as long as it's above it.
+- A source may replace one count above registration with a smaller one that's still above it, though `at_stake` then falls.
 - An editor can't accept a count above registration without raising the registration first, so that the most that could remain is always known.
 - A better rank beats a fuller count, unless the better source has counted nothing. Sources that should race each other can share a rank.
 - A lead isn't out of reach if the disputed precincts could overturn it.
@@ -28,16 +33,22 @@ The owner has decided these:
 - The claim in src/main.stet that nothing else uses the store has three approved exceptions: answering a request, opening the store and its upkeep.
 
 These follow from the design:
+- `CAST` checks the source's rank, then its trust, then that the count is open, and then the place. `TRUST` may be repeated, and `UNTRUST` of a source with no rank gets `ERR untrusted`.
+- A figure from a source that's no longer trusted neither disputes its precinct nor sets its ceiling. It's still listed, editors can still rule on it, and it still gets `DROP` and `OPEN` refused.
+- `FINAL` on a figure gets `ERR no_votes` ahead of `too_many` or `final`.
+- A precinct with a final report still shows its ceiling, but adds nothing to `ruled_out`.
+- Raising a registration doesn't hold an accepted figure that's now a tenth of it or less.
+- Data that was saved before there were figures opens with nobody trusted.
 - An editor's decision about a report that has been replaced gets `ERR gone`.
 - Accepting a report discards its source's earlier one, so rejecting it afterward doesn't bring that back.
 - A rejected report is kept, so repeating it doesn't get it counted. An editor can still accept it.
 - Lowering a registration holds every accepted report that no longer fits, and raising it frees none. Lowering it below a final report gets `ERR final`, until the precinct is reopened.
 - While a precinct has a final report, no other can be accepted by an editor or made final. Rejecting the final report reopens the precinct.
 - `FINAL` doesn't settle the precinct's other reports. Any that are held, or have more votes, keep it disputed until they're rejected.
-- A total can fall, as when a better-ranked source is behind a worse one. Verdicts aren't saved, so a new precinct, a correction or a new dispute can withdraw `out_of_reach`.
+- A total can fall, as when a better-ranked source is behind a worse one. Verdicts aren't saved, so a new precinct, a correction, a higher figure, `UNTRUST` or a new dispute can withdraw `out_of_reach`.
 - `OPEN` can change the candidates only while no listed precinct has a report. That forgets the dropped precincts' rejected reports, even if the candidates are changed back, but their ids are never used again. Precincts can still be added after it.
 - A dropped precinct is `missing`, is in no total or listing, and doesn't count towards the 50,000. One that was dropped by a version that didn't keep them has lost its rejections and ids for good, and such a version can't open data that this one has saved.
-- A count of more than 12 digits is refused as malformed, and isn't held.
+- A count or a figure of more than 12 digits is refused as malformed, and isn't held.
 - A region's verdict is about the lead within that region. Each page of a listing is from one moment, but two pages may not be.
 - The server closes a connection after a failed sign-in, a line over 4,096 bytes or `ERR down`, and after a minute's silence before sign-in or 12 hours' after it.
 - When the server is full of connections, a new client takes the place of a source that has been silent for 5 seconds. An editor keeps theirs.
