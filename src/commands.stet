@@ -28,6 +28,20 @@ pub fn run(edit state: State, command: Command) {
       or state.ranking.rank_of(source) == (old state).ranking.rank_of(source)
   }
 
+  // Only TRUST starts trust in a source, and only UNTRUST or UNRANK ends it.
+  claim every source: Name {
+    state.ranking.trusts(source) == (old state).ranking.trusts(source)
+      or command == :trust(source)
+      or command == :untrust(source)
+      or command == :unrank(source)
+  }
+
+  claim if command is :trust(source) {
+    succeeds == ((old state).ranking.rank_of(source) is not none)
+  }
+
+  claim if command is :untrust(source) { succeeds == (old state).ranking.trusts(source) }
+
   // No command makes up a report or alters its votes. A report only starts to count, or becomes
   // final, if the editor asks for that by its id.
   claim every place: Place {
@@ -71,6 +85,8 @@ pub fn run(edit state: State, command: Command) {
     :open(candidates) => state.open(candidates)
     :rank(source, rank) => state.ranking.set(source, rank)
     :unrank(source) => state.ranking.remove(source)
+    :trust(source) => state.ranking.trust(source)
+    :untrust(source) => state.ranking.untrust(source)
     :accept(place, id) => state.edit_precinct(place, precinct => precinct.accept(id))
     :reject(place, id) => state.edit_precinct(place, precinct => precinct.reject(id))
     :mark_final(place, id) => state.edit_precinct(place, precinct => precinct.mark_final(id))
@@ -116,7 +132,9 @@ spec fn is_carried_out(command: Command, state: State) -> Bool {
     :drop(place) => state.precincts.row(place) is none
     :open(candidates) => state.candidates == candidates
     :rank(source, rank) => state.ranking.rank_of(source) == rank
-    :unrank(source) => state.ranking.rank_of(source) is none
+    :unrank(source) => state.ranking.rank_of(source) is none and not state.ranking.trusts(source)
+    :trust(source) => state.ranking.trusts(source)
+    :untrust(source) => not state.ranking.trusts(source)
     :accept(place, id) => reports_at(state, place)
       .any(report => report.id == id and report.status is :accepted | :final)
     :reject(place, id) =>
@@ -138,7 +156,7 @@ spec fn is_in_order(command: Command, precinct: Precinct) -> Bool {
     :mark_final(_, id) => precinct.report_with(id) is some(report)
       and (report.status is :final or precinct.has_room_for(report))
     :reject(_, id) => precinct.report_with(id) is not none
-    :reopen(_) | :open(_) | :rank(_, _) | :unrank(_) => true
+    :reopen(_) | :open(_) | :rank(_, _) | :unrank(_) | :trust(_) | :untrust(_) => true
   }
 }
 
@@ -146,7 +164,7 @@ spec fn names_place(command: Command, place: Place) -> Bool {
   match command {
     :set_precinct(named, _) | :drop(named) | :reopen(named) => named == place
     :accept(named, _) | :reject(named, _) | :mark_final(named, _) => named == place
-    :open(_) | :rank(_, _) | :unrank(_) => false
+    :open(_) | :rank(_, _) | :unrank(_) | :trust(_) | :untrust(_) => false
   }
 }
 

@@ -27,6 +27,24 @@ test "sources can be ranked, moved and removed, and may share a rank" {
   expect desk.ask("RANK blog 0") == "ERR bad_number"
 }
 
+test "only a ranked source can be trusted, and only a trusted one untrusted" {
+  var desk = Desk()
+  desk.run(["RANK county 1", "RANK wire 2", "TRUST county", "TRUST county"])
+  expect desk.ask("TRUST rita") == "ERR unranked"
+  expect desk.ask("UNTRUST {each("wire", "rita")}") == "ERR untrusted"
+  expect desk.ask("SOURCES") == "OK 2\ncounty rank=1 trusted\nwire rank=2"
+  desk.run(["UNTRUST county"])
+  expect desk.ask("SOURCES") == "OK 2\ncounty rank=1\nwire rank=2"
+}
+
+test "a change of rank keeps trust, and UNRANK ends it" {
+  var desk = Desk()
+  desk.run(["RANK county 1", "TRUST county", "RANK county 3"])
+  expect desk.ask("SOURCES") == "OK 1\ncounty rank=3 trusted"
+  desk.run(["UNRANK county", "RANK county 3"])
+  expect desk.ask("SOURCES") == "OK 1\ncounty rank=3"
+}
+
 test "the desk has room for 1,000 sources, which can still be moved" {
   var desk = Desk()
   for i in 0..1_000 { desk.run(["RANK source-{i} 1"]) }

@@ -57,6 +57,8 @@ const every_command: List<Text> = [
   "PRECINCT south/1 70",
   "PRECINCT north/1 400",
   "RANK rita 3",
+  "TRUST rita",
+  "UNTRUST rita",
   "UNRANK wire",
   "FINAL north/1 1",
   "REOPEN north/1",

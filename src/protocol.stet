@@ -22,6 +22,8 @@ pub type Command =
   | open(candidates: List<Name>)
   | rank(source: Name, rank: Rank)
   | unrank(source: Name)
+  | trust(source: Name)
+  | untrust(source: Name)
   | accept(place: Place, id: ReportId)
   | reject(place: Place, id: ReportId)
   | mark_final(place: Place, id: ReportId)
@@ -45,6 +47,8 @@ pub fn parse(line: [u8]) -> Request {
     ["DROP", place] => :command(:drop(parse_place(place)))
     ["RANK", source, rank] => :command(:rank(parse_name(source), parse_rank(rank)))
     ["UNRANK", source] => :command(:unrank(parse_name(source)))
+    ["TRUST", source] => :command(:trust(parse_name(source)))
+    ["UNTRUST", source] => :command(:untrust(parse_name(source)))
     ["ACCEPT", place, id] => :command(:accept(parse_place(place), parse_id(id)))
     ["REJECT", place, id] => :command(:reject(parse_place(place), parse_id(id)))
     ["FINAL", place, id] => :command(:mark_final(parse_place(place), parse_id(id)))
@@ -66,7 +70,8 @@ pub fn parse(line: [u8]) -> Request {
 
 fn is_command(word: Str) -> Bool {
   word is "REPORT" | "PRECINCT" | "DROP" | "RANK" | "UNRANK" | "ACCEPT" | "REJECT" | "FINAL"
-    | "REOPEN" | "SHOW" | "SOURCES" | "PRECINCTS" | "DISPUTES" | "TOTAL" | "REGIONS"
+    | "REOPEN" | "SHOW" | "SOURCES" | "PRECINCTS" | "DISPUTES" | "TOTAL" | "REGIONS" | "TRUST"
+    | "UNTRUST"
 }
 
 fn parse_name(word: Str) -> Name { Name.of(word) else fail Rejection.bad_name }

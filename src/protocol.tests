@@ -2,6 +2,8 @@ expect parse(" PRECINCT  north/1\t500 ") == :command(:set_precinct(("north", "1"
 expect parse("") fails :unknown
 expect parse([0xff]) fails :unknown
 expect parse("PRECINCT north/1") fails :args
+expect parse("TRUST") fails :args
+expect parse("UNTRUST county wire") fails :args
 
 test "a precinct is a region and a name" {
   place = each("north", "north/", "/1", "North/1", "a/b/c", "a/b=c")

@@ -18,8 +18,16 @@ pub fn run(state: State, query: Query) -> Text {
     }
     :regions(after) => list_regions(state, after)
     :show(place) => show(state, place)
-    :sources => listing(state.ranking.best_first().map(((rank, name)) => "{name} rank={rank}"))
+    :sources => list_sources(state)
   }
+}
+
+fn list_sources(state: State) -> Text {
+  lines = state.ranking.best_first().map(((rank, name)) => {
+    if state.ranking.trusts(name) { "{name} rank={rank} trusted" } else { "{name} rank={rank}" }
+  })
+
+  listing(lines)
 }
 
 fn list_regions(state: State, after: Name?) -> Text {

@@ -8,6 +8,7 @@ pub table Rejection | explanation: Str {
   bad_name          | "a name is 1 to 32 of a-z, 0-9 and -, and a precinct is region/name"
   bad_number        | "a number is malformed or out of range"
   unranked          | "the editors haven't ranked that source"
+  untrusted         | "the editors don't trust that source's figures"
   missing           | "there's no such precinct or region"
   ballot            | "a race has 2 to 32 candidates, with different names"
   counts            | "give name=votes for every candidate, once each"
