@@ -4,7 +4,7 @@ import ./ranks { Ranking }
 import ./reports { Report }
 
 pub fn choose(reports: [Report], ranking: Ranking) -> Report? {
-  // Only a report that stands is chosen, and there's a choice whenever there can be.
+  // Only a count that stands is chosen, and there's a choice whenever there can be.
   claim if result is some(chosen) { reports.has(chosen) and may_count(chosen, ranking) }
   claim if result is none {
     every report in reports { not may_count(report, ranking) }
@@ -44,7 +44,7 @@ pub fn choose(reports: [Report], ranking: Ranking) -> Report? {
 }
 
 fn is_eligible(report: Report, ranking: Ranking) -> Bool {
-  report.stands() and ranking.rank_of(report.source) is not none
+  report.kind is :count and report.stands() and ranking.rank_of(report.source) is not none
 }
 
 fn beats(report: Report, rival: Report, ranking: Ranking) -> Bool {
@@ -58,7 +58,9 @@ fn beats(report: Report, rival: Report, ranking: Ranking) -> Bool {
 
 spec fn may_count(report: Report, ranking: Ranking) -> Bool {
   report.status is :final
-    or (report.status is :accepted and ranking.rank_of(report.source) is not none)
+    or (report.kind is :count
+      and report.status is :accepted
+      and ranking.rank_of(report.source) is not none)
 }
 
 // A report of all zeros comes last. Apart from that, it goes by rank and then by ballots.

@@ -2,9 +2,9 @@
 // is refused, so none has to undo its earlier edits.
 import ./precincts { Precinct }
 import ./protocol { Command }
-import ./reports { Report }
+import ./reports { Report, Submission }
 import ./state { State }
-import ./values { Name, Place, Votes }
+import ./values { Name, Place }
 
 pub fn run(edit state: State, command: Command) {
   // It does what it says.
@@ -47,8 +47,7 @@ pub fn run(edit state: State, command: Command) {
   claim every place: Place {
     every report in state.reports_kept(place) {
       any was in (old state).reports_kept(place) {
-        (was.id, was.source, was.counts) == (report.id, report.source, report.counts)
-          and may_become(was, report, command, place)
+        was == Report { ..report, status: was.status } and may_become(was, report, command, place)
       }
     }
   }
@@ -95,8 +94,8 @@ pub fn run(edit state: State, command: Command) {
 }
 
 // Returns the reply, which tells the source whether its report was held.
-pub fn report(edit state: State, source: Name, place: Place, votes: [(Name, Votes)]) -> Text {
-  filed = state.file(source, place, votes)
+pub fn report(edit state: State, source: Name, place: Place, submission: Submission) -> Text {
+  filed = state.file(source, place, submission)
   "OK {Int(filed.id)} {filed.status.describe()}"
 }
 
@@ -107,15 +106,15 @@ pub fn hides_other_precincts(
   edit second: State,
   source: Name,
   place: Place,
-  votes: [(Name, Votes)],
+  submission: Submission,
 ) -> ProofOnly<Bool> fails nothing {
   claim result
 
   spec is_alike = first.candidates == second.candidates
     and identical(first.ranking, second.ranking)
     and identical(first.precincts.row(place), second.precincts.row(place))
-  first_reply = report(edit first, source, place, votes) catch reason { reason.name }
-  second_reply = report(edit second, source, place, votes) catch reason { reason.name }
+  first_reply = report(edit first, source, place, submission) catch reason { reason.name }
+  second_reply = report(edit second, source, place, submission) catch reason { reason.name }
   proof_only(not is_alike or first_reply == second_reply)
 }
 
@@ -154,6 +153,7 @@ spec fn is_in_order(command: Command, precinct: Precinct) -> Bool {
     :accept(_, id) => precinct.report_with(id) is some(report)
       and (report.status is :accepted | :final or precinct.has_room_for(report))
     :mark_final(_, id) => precinct.report_with(id) is some(report)
+      and report.kind is :count
       and (report.status is :final or precinct.has_room_for(report))
     :reject(_, id) => precinct.report_with(id) is not none
     :reopen(_) | :open(_) | :rank(_, _) | :unrank(_) | :trust(_) | :untrust(_) => true
@@ -193,13 +193,15 @@ spec fn may_become(was: Report, now: Report, command: Command, place: Place) -> 
 }
 
 // A rejected report leaves the list with its precinct, and an accepted one goes when an editor
-// picks another from the same source.
+// picks another of its kind from the same source.
 spec fn may_vanish(was: Report, reports: [Report], command: Command, place: Place) -> Bool {
   match command {
     :drop(named) => named == place and was.status is :rejected
     :accept(named, id) | :mark_final(named, id) => named == place
       and was.status is :accepted
-      and reports.any(picked => picked.id == id and picked.source == was.source)
+      and reports.any(
+        picked => picked.id == id and picked.source == was.source and picked.kind == was.kind
+      )
     else => false
   }
 }

@@ -84,6 +84,21 @@ test "a report needs a ranked source, a known precinct and counts in range" {
   expect desk.report("county", each(-1, 1_000_000_000_000), 2) == "ERR bad_number"
 }
 
+test "a figure needs a ranked and trusted source, an open count and a known precinct" {
+  var desk = Desk()
+  expect desk.cast("county", 550) == "ERR unranked"
+  desk.run(["RANK county 1"])
+  expect desk.cast("county", 550) == "ERR untrusted"
+  desk.run(["TRUST county"])
+  expect desk.cast("county", 550) == "ERR not_open"
+  desk.run(["OPEN ann bob"])
+  expect desk.cast("county", 550) == "ERR missing"
+  desk.run(["PRECINCT north/1 1000"])
+  expect desk.cast("county", 550) == "OK 1 accepted"
+  desk.run(["UNTRUST county"])
+  expect desk.cast("county", 550) == "ERR untrusted"
+}
+
 test "a precinct can be dropped once none of its reports could count" {
   var desk = Desk.opened()
   _ = desk.report("county", 60, 40)
@@ -146,4 +161,15 @@ test "a dropped precinct doesn't count towards the 50,000, and needs room to com
   state.drop_precinct(("north", "1"))
   state.set_precinct(("south", "1"), 1)
   expect state.set_precinct(("north", "1"), 1) fails :full
+}
+
+test "a figure keeps its precinct and the candidates in use, and its rejection outlasts a DROP" {
+  var desk = Desk.trusting_county()
+  expect desk.cast("county", 550) == "OK 1 accepted"
+  expect desk.ask(each("DROP north/1", "OPEN ann cy")) == "ERR in_use"
+  desk.run(["REJECT north/1 1", "DROP north/1", "PRECINCT north/1 1000"])
+  expect desk.cast("county", 550) == "OK 1 rejected"
+  expect desk.report("county", 60, 40) == "OK 2 accepted"
+  expect desk.ask("SHOW north/1")
+    .contains(" registered=1000 counted=100 outstanding=900 dispute=none ")
 }

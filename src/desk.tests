@@ -21,6 +21,19 @@ pub fn Desk.report(edit self, source: Name, ann: Int, bob: Int, place: Str = "no
   @ask("REPORT {place} ann={ann} bob={bob}", source)
 }
 
+// A desk that's ready for reports on north/1 and south/1, and trusts the county but not the wire.
+pub fn Desk.trusting_county() -> Desk {
+  var desk = Desk()
+  desk.run(["PRECINCT north/1 1000", "PRECINCT south/1 300", "RANK county 1", "RANK wire 2"])
+  desk.run(["OPEN ann bob", "TRUST county"])
+  desk
+}
+
+// Returns the reply to a figure of the ballots cast.
+pub fn Desk.cast(edit self, source: Name, ballots: Int, place: Str = "north/1") -> Text {
+  @ask("CAST {place} {ballots}", source)
+}
+
 // The same as `opened`, but with the longest ballot, whose candidates are c0 to c31.
 pub fn Desk.with_full_ballot() -> Desk {
   var desk = Desk.opened()
@@ -37,7 +50,7 @@ pub fn Desk.report_full_ballot(edit self, source: Name, votes: [(Int, Int)]) -> 
   @ask("REPORT north/1 {List.filled_by(32, at => "c{at}={counts[at]}").join(" ")}", source)
 }
 
-// Returns the reply to a request, without the explanation of a refusal. Only a REPORT has a source.
+// Returns the reply to a request, without the explanation of a refusal. Only a report has a source.
 pub fn Desk.ask(edit self, line: Str, source: Name = "county") -> Text {
   var draft = copy @state
   reply = respond(edit draft, line, source) catch reason { return "ERR {reason.name}" }
@@ -68,7 +81,7 @@ pub fn Desk.statuses(edit self) -> Text {
 
 fn respond(edit state: State, line: Str, source: Name) -> Text {
   match protocol.parse(line) {
-    :report(place, votes) => commands.report(edit state, source, place, votes)
+    :report(place, submission) => commands.report(edit state, source, place, submission)
     :query(query) => queries.run(state, query)
     :command(command) => {
       commands.run(edit state, command)

@@ -124,7 +124,7 @@ pub proof fn no_call_of_the_desk_is_overturned(
   no_call_is_overturned(endings, state.candidates.size, rival)
 }
 
-// Those endings allow for every source that could be right. A ranked source's report that hasn't
+// Those endings allow for every source that could be right. A ranked source's count that hasn't
 // been rejected, and that gives someone more votes than the chosen one, is always among them.
 pub proof fn any_report_may_be_right(
   precinct: Precinct,
@@ -133,10 +133,12 @@ pub proof fn any_report_may_be_right(
   leader: Size,
   rival: Size,
 ) {
-  require precinct.reports.has(report) and report.status is not :rejected
+  require precinct.reports.has(report) and report.kind is :count and report.status is not :rejected
   require ranking.rank_of(report.source) is not none
   require leader != rival and leader < report.counts.size and rival < report.counts.size
-  require precinct.reports.all(other => other.counts.size == report.counts.size)
+  require precinct.reports.all(
+    other => other.kind is :figure or other.counts.size == report.counts.size
+  )
 
   claim if Standing(precinct, ranking) returns standing {
     if any at in 0..report.counts.size { report.counts[at] > standing.chosen_votes(at) } {

@@ -415,6 +415,7 @@ test "a source can't run the desk or read it, and an editor can't report" {
     }
 
     expect send("eve", "REPORT north/1 ann=60 bob=40").starts_with("ERR denied ")
+    expect send("eve", "CAST north/1 400").starts_with("ERR denied ")
     expect read_desk() == before
   })
 }

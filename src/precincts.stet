@@ -3,9 +3,9 @@ import server/store
 import ./choice
 import ./ranks { Ranking }
 import ./rejection { Rejection }
-import ./reports { HoldReason, Report, ReportId, Status }
+import ./reports { HoldReason, Kind, Report, ReportId, Status }
 import ./typos
-import ./values { Counts, Name, Registered }
+import ./values { Counts, Name, Registered, Votes }
 
 // Rejected reports are kept, so that a feed can't undo a rejection by repeating itself.
 pub type Precinct {
@@ -23,6 +23,9 @@ pub type Precinct {
   claim every report in @reports { Int(report.id) <= @reports_filed }
   claim every at in 1..@reports.size { Int(@reports[at - 1].id) < Int(@reports[at].id) }
 
+  // A figure is never final.
+  claim every report in @reports { report.kind is :count or report.status is not :final }
+
   // At most one report is final.
   // allow(slow-guard): The inner loop only runs for a final report.
   claim every later in 0..@reports.size {
@@ -31,13 +34,14 @@ pub type Precinct {
     }
   }
 
-  // Each source has at most one report that stands.
+  // Each source has at most one report of each kind that stands.
   // allow(slow-guard): Only a few sources cover a precinct, and even 1,000 take just 2 ms.
   claim every later in 0..@reports.size {
     if @reports[later].status is :accepted | :final {
       every earlier in 0..later {
         @reports[earlier].status is not :accepted | :final
           or @reports[earlier].source != @reports[later].source
+          or @reports[earlier].kind != @reports[later].kind
       }
     }
   }
@@ -48,6 +52,11 @@ pub fn Precinct.new(registered: Registered) -> Precinct { Precinct { registered 
 
 fn Precinct.final_report(self) -> read Report? {
   @reports.first_where(report => report.status is :final)
+}
+
+// The source's report of this kind that stands.
+fn Precinct.own_report(self, source: Name, kind: Kind) -> read Report? {
+  @reports.first_where(report => report.is_from(source, kind) and report.stands())
 }
 
 // A report that's above the new registration is held. One that now fits still waits for an editor.
@@ -76,19 +85,27 @@ pub fn Precinct.set_registered(edit self, registered: Registered) {
 
 // ## What sources do
 
-// Takes a source's cumulative counts, and returns the report that has them.
-pub fn Precinct.file(edit self, source: Name, counts: Counts, ranking: Ranking) -> Report {
-  claim result.source == source and result.counts == counts and @reports.has(result)
+// Takes a source's cumulative counts or its figure, and returns the report that has them.
+pub fn Precinct.file(
+  edit self,
+  source: Name,
+  kind: Kind,
+  counts: Counts,
+  ranking: Ranking,
+) -> Report {
+  require kind is :count or counts.size == 1
 
-  // A count above registration is held, unless an editor has already rejected it.
+  claim says(result, source, kind, counts) and @reports.has(result)
+
+  // A report above registration is held, unless an editor has already rejected it.
   claim if counts.sum() > @registered { result.status is :held(_) | :rejected }
   claim if result.status is :rejected | :final { (old @reports).has(result) }
 
-  // Whatever is sent, a source that has a count above registration waiting for an editor still has
-  // one afterward. So if it's ranked, the precinct stays disputed.
+  // Whatever is sent, a source that has a report above registration waiting for an editor still
+  // has one of that kind afterward. So if it disputed the precinct, it still does.
   claim every was in old @reports {
     if is_held_above(was, @registered) {
-      @reports.any(report => report.source == was.source and is_held_above(report, @registered))
+      @reports.any(report => is_alike(report, was) and is_held_above(report, @registered))
     }
   }
 
@@ -104,9 +121,12 @@ pub fn Precinct.file(edit self, source: Name, counts: Counts, ranking: Ranking) 
     if report.source != source or report.status is :rejected { @reports.has(report) }
   }
 
-  // Nor can it free a report that's held, either by repeating it or by sending another.
+  // Figures and counts never replace or withdraw each other.
+  claim every report in old @reports { report.kind == kind or @reports.has(report) }
+
+  // A source can't free a report that's held, either by repeating it or by sending another.
   claim every report in @reports { report == result or (old @reports).has(report) }
-  claim if (old @reports).any(kept => kept.source == source and kept.counts == counts) {
+  claim if (old @reports).any(kept => says(kept, source, kind, counts)) {
     (old @reports).has(result)
   }
 
@@ -125,9 +145,9 @@ pub fn Precinct.file(edit self, source: Name, counts: Counts, ranking: Ranking) 
 
   // A new report gets an id that no other has ever had. It's accepted unless there's a reason to
   // hold it, and it replaces just the reports that `is_replaced` says.
-  claim if not (old @reports).any(kept => kept.source == source and kept.counts == counts) {
+  claim if not (old @reports).any(kept => says(kept, source, kind, counts)) {
     Int(result.id) > old @reports_filed
-      and if (old self).due_hold(source, counts, ranking) is some(reason) {
+      and if (old self).due_hold(source, kind, counts, ranking) is some(reason) {
         result.status == :held(reason)
       } else {
         result.status is :accepted
@@ -141,17 +161,21 @@ pub fn Precinct.file(edit self, source: Name, counts: Counts, ranking: Ranking) 
   }
 
   // Feeds repeat themselves and clients retry, so a repeat isn't filed again.
-  if @reports.find_where(kept => kept.source == source and kept.counts == counts) is some(at) {
+  if @reports.find_where(kept => kept.is_from(source, kind) and kept.counts == counts) is some(at) {
     repeat = copy @reports[at]
     if repeat.stands() { @withdraw_replayed(repeat) }
     return repeat
   }
 
-  hold = @reason_to_hold(source, counts, ranking)
+  hold = match kind {
+    :count => @reason_to_hold_count(source, counts, ranking)
+    :figure => @reason_to_hold_figure(source, counts[0])
+  }
+
   status: Status = if hold is some(reason) { :held(reason) } else { :accepted }
   proof ids_keep_rising(@reports)
   @reports_filed += 1
-  report = Report { id: ReportId(@reports_filed), source, counts, status }
+  report = Report { id: ReportId(@reports_filed), source, counts, status, kind }
 
   @reports.retain(kept => not replaces(report, kept, @registered))
   prove ids_rise(@reports)
@@ -172,7 +196,7 @@ fn Precinct.withdraw_replayed(edit self, repeat: Report) {
 
 // Whether a new report takes the place of an earlier one.
 fn replaces(report: Report, earlier: Report, registered: Registered) -> Bool {
-  if earlier.source != report.source { return false }
+  if not earlier.is_from(report.source, report.kind) { return false }
   match earlier.status {
     // The source's last good count stays in place until there's a better one.
     :accepted | :final => report.stands()
@@ -184,20 +208,24 @@ fn replaces(report: Report, earlier: Report, registered: Registered) -> Bool {
 // A source may take back a likely typo, but only an editor settles a count above registration. A
 // feed sends zeros whenever it restarts, so those aren't a correction.
 fn may_withdraw(report: Report, earlier: Report, registered: Registered) -> Bool {
-  earlier.source == report.source
+  earlier.is_from(report.source, report.kind)
     and earlier.status is :held(reason)
     and reason is not :over_registration
     and earlier.ballots() <= registered
     and report.ballots() > 0
 }
 
-fn Precinct.reason_to_hold(self, source: Name, counts: Counts, ranking: Ranking) -> HoldReason? {
-  claim result == @due_hold(source, counts, ranking)
+fn Precinct.reason_to_hold_count(
+  self,
+  source: Name,
+  counts: Counts,
+  ranking: Ranking,
+) -> HoldReason? {
+  claim result == @due_hold(source, :count, counts, ranking)
 
   // A plain slip in retyping the source's own count, or the chosen one, is never counted.
   claim every known in @reports {
-    if (known.source == source and is_countable(known))
-        or choice.choose(@reports, ranking) == known {
+    if stands_for(known, source, :count) or choice.choose(@reports, ranking) == known {
       if typos.is_with_extra_digit(counts, known.counts)
           or typos.is_with_two_traded(counts, known.counts) {
         result is not none
@@ -210,12 +238,12 @@ fn Precinct.reason_to_hold(self, source: Name, counts: Counts, ranking: Ranking)
     return :after_final
   }
 
-  own = @reports.first_where(kept => kept.source == source and kept.stands())
+  own = @own_report(source, :count)
   chosen = choice.choose(@reports, ranking)
   spec best = chosen
   baselines = [own?.counts, chosen?.counts].filter_map(known => known)
   prove every kept in @reports {
-    if kept.source == source and is_countable(kept) { own == kept }
+    if stands_for(kept, source, :count) { own == kept }
   }
 
   prove if own is some(known) { baselines.has(known.counts) }
@@ -229,8 +257,19 @@ fn Precinct.reason_to_hold(self, source: Name, counts: Counts, ranking: Ranking)
   none
 }
 
-// Nothing calls this. It's a proof that a source can replay its earlier counts, ending with the one
-// that stands, and leave no new dispute: no report is added or altered, and only holds are removed.
+fn Precinct.reason_to_hold_figure(self, source: Name, cast: Votes) -> HoldReason? {
+  claim result == @due_figure_hold(source, cast)
+
+  if cast > @registered { return :over_registration }
+  if @final_report() is some(final) and cast > final.ballots() { return :after_final }
+  if @own_report(source, :figure) is some(earlier) and cast < earlier.ballots() { return :decrease }
+  if typos.looks_low(cast, @registered) { return :low }
+  none
+}
+
+// Nothing calls this. It's a proof that a source can replay its earlier counts or figures, ending
+// with the one that stands, and leave no new dispute: no report is added or altered, and only holds
+// are removed.
 pub fn Precinct.replay(edit self, earlier: [Counts], latest: Report, ranking: Ranking) {
   require @reports.has(latest) and latest.stands()
   require every counts in earlier {
@@ -239,7 +278,7 @@ pub fn Precinct.replay(edit self, earlier: [Counts], latest: Report, ranking: Ra
 
   // `file` never keeps a count twice for one source.
   require every kept in @reports {
-    if kept.source == latest.source and kept.counts == latest.counts { kept == latest }
+    if kept.is_from(latest.source, latest.kind) and kept.counts == latest.counts { kept == latest }
   }
 
   claim every report in @reports { (old @reports).has(report) }
@@ -256,10 +295,10 @@ pub fn Precinct.replay(edit self, earlier: [Counts], latest: Report, ranking: Ra
     prove counts.sum() <= latest.counts.sum()
     prove counts == latest.counts or typos.has_more_for_someone(latest.counts, counts)
     prove counts == latest.counts or latest.counts.sum() > 0
-    _ = @file(latest.source, counts, ranking)
+    _ = @file(latest.source, latest.kind, counts, ranking)
   }
 
-  _ = @file(latest.source, latest.counts, ranking)
+  _ = @file(latest.source, latest.kind, latest.counts, ranking)
 }
 
 // ## What editors do
@@ -277,13 +316,15 @@ pub fn Precinct.accept(edit self, id: ReportId) {
 
 pub fn Precinct.mark_final(edit self, id: ReportId) {
   claim if (old self).report_with(id) is some(report) and report.status is not :final {
-    succeeds == (old self).has_room_for(report)
+    succeeds == (report.kind is :count and (old self).has_room_for(report))
       and if succeeds { @is_after_promoting(old self, report, :final) } else { self == old self }
   } else {
     succeeds == ((old self).report_with(id) is not none) and self == old self
   }
 
-  if @reports[@position_of(id)].status is not :final { @make_stand(id, :final) }
+  at = @position_of(id)
+  if @reports[at].kind is :figure { fail Rejection.no_votes }
+  if @reports[at].status is not :final { @make_stand(id, :final) }
 }
 
 pub fn Precinct.reject(edit self, id: ReportId) {
@@ -315,7 +356,7 @@ pub fn Precinct.reopen(edit self) {
 // Their ids stay used.
 pub fn Precinct.forget_reports(edit self) { @reports.clear() }
 
-// Puts a report in place of the one that stands for its source.
+// Puts a report in place of the one of its kind that stands for its source.
 fn Precinct.make_stand(edit self, id: ReportId, status: Status) {
   at = @position_of(id)
   if @reports[at].ballots() > @registered { fail Rejection.too_many }
@@ -323,9 +364,10 @@ fn Precinct.make_stand(edit self, id: ReportId, status: Status) {
 
   proof ids_keep_rising(@reports)
   source = @reports[at].source
+  kind = @reports[at].kind
   @reports[at].status = status
   prove ids_rise(@reports)
-  @reports.retain(kept => kept.id == id or kept.source != source or not kept.stands())
+  @reports.retain(kept => kept.id == id or not (kept.is_from(source, kind) and kept.stands()))
   prove ids_rise(@reports)
 }
 
@@ -337,6 +379,19 @@ fn Precinct.position_of(self, id: ReportId) -> Int {
 
 spec fn is_countable(report: Report) -> Bool { report.status is :accepted | :final }
 
+spec fn says(report: Report, source: Name, kind: Kind, counts: Counts) -> Bool {
+  report.source == source and report.kind == kind and report.counts == counts
+}
+
+spec fn stands_for(report: Report, source: Name, kind: Kind) -> Bool {
+  report.source == source and report.kind == kind and is_countable(report)
+}
+
+// Whether both are one source's counts, or both its figures.
+spec fn is_alike(report: Report, other: Report) -> Bool {
+  report.source == other.source and report.kind == other.kind
+}
+
 // Whether the report was held for being above registration, or is held and is above it now.
 spec fn is_held_above(report: Report, registered: Int) -> Bool {
   report.status is :held(reason)
@@ -345,7 +400,7 @@ spec fn is_held_above(report: Report, registered: Int) -> Bool {
 
 // What README.md says that a new report replaces.
 spec fn is_replaced(was: Report, filed: Report, registered: Int) -> Bool {
-  if was.source != filed.source { return false }
+  if not is_alike(was, filed) { return false }
   if is_held_above(was, registered) { return filed.status == :held(:over_registration) }
   if was.status is :held(_) { return filed.counts.sum() > 0 }
   was.status is :accepted and filed.status is :accepted
@@ -355,7 +410,7 @@ spec fn is_replaced(was: Report, filed: Report, registered: Int) -> Bool {
 spec fn is_withdrawn(was: Report, repeated: Report, registered: Int) -> Bool {
   is_countable(repeated)
     and repeated.counts.sum() > 0
-    and was.source == repeated.source
+    and is_alike(was, repeated)
     and was.status is :held(_)
     and not is_held_above(was, registered)
     and not typos.has_more_for_someone(was.counts, repeated.counts)
@@ -375,20 +430,27 @@ pub spec fn Precinct.has_room_for(self, report: Report) -> Bool {
   report.counts.sum() <= @registered and @reports.all(other => other.status is not :final)
 }
 
-// Whether this is `was` with one report given a new status, in place of the one that stood for its
-// source. Nothing else is added, changed or lost.
+// Whether this is `was` with one report given a new status, in place of the one of its kind that
+// stood for its source. Nothing else is added, changed or lost.
 spec fn Precinct.is_after_promoting(self, was: Precinct, promoted: Report, status: Status) -> Bool {
   @registered == was.registered
     and @reports.any(report => is_restated(report, promoted, status))
     and @reports.all(report => report.id == promoted.id or was.reports.has(report))
     and was.reports.all(other => {
       other.id == promoted.id
-        or @reports.has(other) != (other.source == promoted.source and is_countable(other))
+        or @reports.has(other) != stands_for(other, promoted.source, promoted.kind)
     })
 }
 
-// README.md's table of reasons to hold a report, in its order.
-spec fn Precinct.due_hold(self, source: Name, counts: Counts, ranking: Ranking) -> HoldReason? {
+// README.md's tables of reasons to hold a report, in their order.
+spec fn Precinct.due_hold(
+  self,
+  source: Name,
+  kind: Kind,
+  counts: Counts,
+  ranking: Ranking,
+) -> HoldReason? {
+  if kind is :figure { return @due_figure_hold(source, counts.sum()) }
   if counts.sum() > @registered { return :over_registration }
   if @reports.any(
     known => known.status is :final and typos.has_more_for_someone(counts, known.counts)
@@ -397,7 +459,7 @@ spec fn Precinct.due_hold(self, source: Name, counts: Counts, ranking: Ranking) 
   }
 
   chosen = choice.choose(@reports, ranking)
-  own = @reports.first_where(known => known.source == source and is_countable(known))
+  own = @reports.first_where(known => stands_for(known, source, :count))
   if (own is some(known) and typos.seems_swapped(counts, known.counts))
       or (chosen is some(known) and typos.seems_swapped(counts, known.counts)) {
     return :swapped
@@ -410,6 +472,19 @@ spec fn Precinct.due_hold(self, source: Name, counts: Counts, ranking: Ranking) 
   }
 
   none
+}
+
+spec fn Precinct.due_figure_hold(self, source: Name, cast: Int) -> HoldReason? {
+  if cast > @registered { return :over_registration }
+  if @reports.any(known => known.status is :final and cast > known.counts.sum()) {
+    return :after_final
+  }
+
+  if @reports.any(known => stands_for(known, source, :figure) and cast < known.counts.sum()) {
+    return :decrease
+  }
+
+  if 10 * cast <= @registered { :low } else { none }
 }
 
 spec fn ids_rise(reports: [Report]) -> Bool {

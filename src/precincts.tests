@@ -233,3 +233,65 @@ test "the registration can go below a final report only once the precinct is reo
   desk.run(["REOPEN north/1", "PRECINCT north/1 99"])
   expect desk.statuses() == "1 held:over_registration"
 }
+
+// ## Figures
+
+test "a figure is held if it's above registration, or a tenth of it or less" {
+  var desk = Desk.trusting_county()
+  desk.run(["PRECINCT north/1 {each(1_000, 1_009)}"])
+  (cast, status) = each(
+    (1, "held:low"),
+    (100, "held:low"),
+    (101, "accepted"),
+    (1_000, "accepted"),
+    (1_010, "held:over_registration"),
+  )
+  expect desk.cast("county", cast) == "OK 1 {status}"
+}
+
+test "a figure is held for the first reason that applies" {
+  var desk = Desk.trusting_county()
+  desk.run(["TRUST wire"])
+  _ = desk.report("wire", 30, 20)
+  _ = desk.cast("county", 550)
+  desk.run(["FINAL north/1 1"])
+  expect desk.cast("county", 1_001) == "OK 3 held:over_registration"
+  expect desk.cast("county", 51) == "OK 4 held:after_final"
+  expect desk.cast("county", 50) == "OK 5 held:decrease"
+  expect desk.cast("wire", 50) == "OK 6 held:low"
+}
+
+test "a source's figures and counts never replace, withdraw or hold each other" {
+  var desk = Desk.trusting_county()
+  expect desk.cast("county", 900) == "OK 1 accepted"
+  expect desk.report("county", 60, 40) == "OK 2 accepted"
+  expect desk.cast("county", 1_100) == "OK 3 held:over_registration"
+  expect desk.report("county", 600, 600) == "OK 4 held:over_registration"
+  expect desk.cast("county", 90) == "OK 5 held:decrease"
+  expect desk.report("county", 50, 40) == "OK 6 held:decrease"
+  expect desk.report("county", 60, 40) == "OK 2 accepted"
+  expect desk.statuses()
+    == "1 accepted, 2 accepted, 3 held:over_registration, "
+      + "4 held:over_registration, 5 held:decrease"
+}
+
+test "an editor who picks a figure or a count leaves the source's other kind alone" {
+  var desk = Desk.trusting_county()
+  _ = desk.cast("county", 550)
+  _ = desk.report("county", 400, 140)
+  _ = desk.cast("county", 540)
+  desk.run(["ACCEPT north/1 3", "FINAL north/1 2"])
+  expect desk.statuses() == "2 final, 3 accepted"
+}
+
+test "a figure is listed, but is never chosen or final" {
+  var desk = Desk.trusting_county()
+  _ = desk.cast("county", 550)
+  _ = desk.cast("county", 1_100)
+  expect desk.ask("FINAL north/1 {each(1, 2)}") == "ERR no_votes"
+  expect desk.chosen() == "none"
+  expect desk.ask("SHOW north/1").lines()[2..] == [
+    "1 source=county rank=1 status=accepted cast=550",
+    "2 source=county rank=1 status=held:over_registration cast=1100",
+  ]
+}

@@ -1,12 +1,9 @@
 // Parses a line into a request. README.md lists the commands.
 import ./rejection { Rejection }
-import ./reports { ReportId }
-import ./values { Name, Place, Rank, Registered, Votes }
+import ./reports { ReportId, Submission }
+import ./values { Cast, Name, Place, Rank, Registered, Votes }
 
-pub type Request =
-  | query(Query)
-  | command(Command)
-  | report(place: Place, votes: List<(Name, Votes)>)
+pub type Request = query(Query) | command(Command) | report(place: Place, submission: Submission)
 
 pub type Query =
   | precincts(after: Place?)
@@ -40,7 +37,8 @@ pub fn parse(line: [u8]) -> Request {
   text = line.utf8() else fail Rejection.unknown
   words = text.words().list()
   match words[..] {
-    ["REPORT", place, ..] => :report(parse_place(place), words[2..].map(parse_votes))
+    ["REPORT", place, ..] => :report(parse_place(place), :count(words[2..].map(parse_votes)))
+    ["CAST", place, cast] => :report(parse_place(place), :figure(parse_cast(cast)))
     ["OPEN", ..] => :command(:open(words[1..].map(parse_name)))
     ["PRECINCT", place, registered] =>
       :command(:set_precinct(parse_place(place), parse_registered(registered)))
@@ -71,7 +69,7 @@ pub fn parse(line: [u8]) -> Request {
 fn is_command(word: Str) -> Bool {
   word is "REPORT" | "PRECINCT" | "DROP" | "RANK" | "UNRANK" | "ACCEPT" | "REJECT" | "FINAL"
     | "REOPEN" | "SHOW" | "SOURCES" | "PRECINCTS" | "DISPUTES" | "TOTAL" | "REGIONS" | "TRUST"
-    | "UNTRUST"
+    | "UNTRUST" | "CAST"
 }
 
 fn parse_name(word: Str) -> Name { Name.of(word) else fail Rejection.bad_name }
@@ -90,6 +88,8 @@ fn parse_registered(word: Str) -> Registered {
 }
 
 fn parse_rank(word: Str) -> Rank { Rank.of(parse_number(word)) else fail Rejection.bad_number }
+
+fn parse_cast(word: Str) -> Cast { Cast.of(parse_number(word)) else fail Rejection.bad_number }
 
 fn parse_votes(word: Str) -> (Name, Votes) {
   (candidate, number) = word.cut('=')

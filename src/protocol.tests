@@ -15,6 +15,12 @@ test "a registration is a number in range" {
   expect parse("PRECINCT north/1 {number}") fails :bad_number
 }
 
+test "a figure is one number, and not the 0 that a feed sends when it doesn't know" {
+  expect parse("CAST north/1 999999999999") == :report(("north", "1"), :figure(999_999_999_999))
+  expect parse("CAST north/1 {each("0", "00", "-1", "1000000000000", "ann=5")}") fails :bad_number
+  expect parse(each("CAST", "CAST north/1", "CAST north/1 5 5")) fails :args
+}
+
 test "no line makes the parser panic" (line: List<u8>) {
   _ = parse(line) catch _ { return }
 }

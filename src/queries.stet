@@ -78,7 +78,12 @@ fn show(state: State, place: Place) -> Text {
   for report in precinct.reports {
     rank = state.ranking.rank_of(report.source).map(number => "{number}") else "none"
     about = "source={report.source} rank={rank} status={report.status.describe()}"
-    lines.push("{Int(report.id)} {about} {votes_text(state.candidates, report.counts)}")
+    numbers: Text = match report.kind {
+      :count => votes_text(state.candidates, report.counts)
+      :figure => "cast={report.ballots()}"
+    }
+
+    lines.push("{Int(report.id)} {about} {numbers}")
   }
 
   listing(lines)

@@ -16,6 +16,7 @@ pub table Rejection | explanation: Str {
   in_use            | "there are reports that depend on it"
   gone              | "there's no such report, or its source has replaced it"
   too_many          | "that's above registration, which has to be raised first"
+  no_votes          | "that's a figure of the ballots cast, so it has no votes to count"
   final             | "the precinct has a final report, so REOPEN it first"
   full              | "the desk has no room for another"
 }

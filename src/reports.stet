@@ -1,27 +1,41 @@
 // What one source has said about one precinct.
-import ./values { Counts, Name }
+import ./values { Cast, Counts, Name, Votes }
 
 // Each precinct numbers its reports from 1.
 pub type ReportId = distinct Int
 
+// A source's counts and its figures are kept apart, so neither replaces the other.
+pub type Kind =
+  | count   // Each candidate's votes so far.
+  | figure  // All the ballots cast, counted yet or not. Its `counts` has just that number.
+
+// A report as its source sent it.
+pub type Submission = count(votes: List<(Name, Votes)>) | figure(cast: Cast)
+
 pub type HoldReason =
   | over_registration  // It has more ballots than the precinct has voters.
   | swapped            // Two candidates seem to have each other's votes.
-  | decrease           // A candidate has fewer votes than this source gave them before.
+  | decrease           // One of its numbers is lower than this source gave before.
   | jump               // One count seems to have an extra digit.
-  | after_final        // It has votes that the final report lacks.
+  | after_final        // It has votes or ballots that the final report lacks.
+  | low                // It's a figure that seems to have lost a digit.
 
 pub type Status =
-  | accepted          // It can be chosen.
+  | accepted          // It can be chosen, or if it's a figure, be the ceiling.
   | held(HoldReason)  // It waits for an editor.
   | rejected          // An editor threw it out.
   | final             // An editor chose it, and said that no ballots remain.
 
-pub data Report { id: ReportId, source: Name, counts: Counts, status: Status }
+pub data Report { id: ReportId, source: Name, counts: Counts, status: Status, kind: Kind = :count }
+  where kind is :count or counts.size == 1
 
 pub fn Report.ballots(self) -> Int { @counts.sum() }
 
-// Whether the report is fit to be counted.
+pub fn Report.is_from(self, source: Name, kind: Kind) -> Bool {
+  @source == source and @kind == kind
+}
+
+// Whether the report is fit to be used.
 pub fn Report.stands(self) -> Bool { @status is :accepted | :final }
 
 pub fn Status.describe(self) -> Text {

@@ -8,7 +8,7 @@ import ./values { Registered }
 
 pub type Dispute =
   | held      // A report is waiting for an editor.
-  | conflict  // A report that stands can't be true if the chosen one is.
+  | conflict  // A count that stands can't be true if the chosen one is.
 
 pub type Standing {
   pub readonly registered: Registered,
@@ -16,16 +16,18 @@ pub type Standing {
   pub readonly dispute: Dispute?,
   pub readonly largest_held: Size,  // the most ballots in any report that waits for an editor
 }
-  // What a precinct adds to the totals is never held or rejected, and is within its registration.
+  // What a precinct adds to the totals is a count that stands, and is within its registration.
   claim if @chosen is some(report) {
-    report.status is :accepted | :final and report.counts.sum() <= @registered
+    report.kind is :count
+      and report.status is :accepted | :final
+      and report.counts.sum() <= @registered
   }
 
 pub fn Standing.new(precinct: Precinct, ranking: Ranking) -> Standing {
   claim result.registered == precinct.registered
   claim result.chosen == choice.choose(precinct.reports, ranking)
 
-  // No held report from a ranked source is overlooked.
+  // No held count from a ranked source is overlooked, nor a held figure from a trusted one.
   claim every report in precinct.reports {
     if waits(report, ranking) {
       result.dispute is not none and report.counts.sum() <= result.largest_held
@@ -53,7 +55,7 @@ pub fn Standing.new(precinct: Precinct, ranking: Ranking) -> Standing {
       if waits(earlier, ranking) { earlier.counts.sum() <= largest_held }
     }
 
-    if report.status is :held(_) and ranking.rank_of(report.source) is not none {
+    if report.status is :held(_) and is_heeded(report, ranking) {
       largest_held = max(largest_held, report.ballots())
     }
   }
@@ -61,11 +63,19 @@ pub fn Standing.new(precinct: Precinct, ranking: Ranking) -> Standing {
   Standing { registered: precinct.registered, chosen, dispute, largest_held }
 }
 
+fn is_heeded(report: Report, ranking: Ranking) -> Bool {
+  match report.kind {
+    :count => ranking.rank_of(report.source) is not none
+    :figure => ranking.trusts(report.source)
+  }
+}
+
 fn find_dispute(reports: [Report], chosen: Report?, ranking: Ranking) -> Dispute? {
   var dispute: Dispute? = none
   for report in reports {
-    if ranking.rank_of(report.source) is none { continue }
+    if not is_heeded(report, ranking) { continue }
     if report.status is :held(_) { return :held }
+    if report.kind is :figure { continue }
     if report.stands() and chosen is some(counted) and contradicts(report, counted) {
       dispute = :conflict
     }
@@ -108,14 +118,20 @@ pub fn Standing.at_stake(self) -> Int {
 
 // ## Terms for claims
 
-spec fn waits(report: Report, ranking: Ranking) -> Bool {
-  report.status is :held(_) and ranking.rank_of(report.source) is not none
+// Whether it's a ranked source's count, or a trusted source's figure.
+pub spec fn has_a_say(report: Report, ranking: Ranking) -> Bool {
+  ranking.rank_of(report.source) is not none
+    and (report.kind is :count or ranking.trusts(report.source))
 }
 
-// Whether the report stands, and can't be true if the chosen one is.
+spec fn waits(report: Report, ranking: Ranking) -> Bool {
+  report.status is :held(_) and has_a_say(report, ranking)
+}
+
+// Whether the report is a count that stands, and can't be true if the chosen one is.
 spec fn disputes(report: Report, chosen: Report?, ranking: Ranking) -> Bool {
   counted = chosen else return false
-  if report.status is not :accepted | :final { return false }
+  if report.kind is :figure or report.status is not :accepted | :final { return false }
   if ranking.rank_of(report.source) is none { return false }
   typos.conflict(report.counts, counted.counts)
     or (counted.status is :final and typos.has_more_for_someone(report.counts, counted.counts))

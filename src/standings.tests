@@ -82,3 +82,16 @@ test "a vote that the final report lacks is a conflict, wherever it is on the ba
   desk.run(["FINAL north/1 1"])
   expect desk.dispute() == "conflict"
 }
+
+test "a held figure disputes its precinct for as long as its source is trusted" {
+  var desk = Desk.trusting_county()
+  _ = desk.report("county", 400, 140)
+  _ = desk.cast("county", 1_100)
+  expect desk.dispute() == "held" and desk.field("TOTAL", "at_stake") == "1180"
+  desk.run(["UNTRUST county"])
+  expect desk.dispute() == "none"
+  expect desk.report("county", 140, 400) == "OK 3 held:swapped"
+  expect desk.field("TOTAL", "at_stake") == "1080"
+  desk.run(["TRUST county"])
+  expect desk.field("TOTAL", "at_stake") == "1180"
+}

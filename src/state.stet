@@ -4,7 +4,7 @@ import server/store
 import ./precincts { Precinct }
 import ./ranks { Ranking }
 import ./rejection { Rejection }
-import ./reports { Report }
+import ./reports { Kind, Report, Submission }
 import ./standings { Standing }
 import ./totals { Totals }
 import ./values { Counts, Name, Place, Registered, Votes }
@@ -41,10 +41,12 @@ pub State is saved_state.Stored {
 
     is_complete = after.precincts.all_changes(before.precincts, (_, _, changed) => {
       precinct = changed else return true
-      precinct.reports.all(report => report.counts.size == after.candidates.size)
+      precinct.reports.all(
+        report => report.kind is :figure or report.counts.size == after.candidates.size
+      )
     })
 
-    tx.guard_rule("a report has a count for each candidate", is_complete)
+    tx.guard_rule("a count has votes for each candidate", is_complete)
 
     loses_no_report = after.precincts.all_changes(before.precincts, (_, was, now) => {
       removed = was else return true
@@ -130,20 +132,26 @@ pub fn State.edit_precinct(edit self, place: Place, change: fn(edit Precinct) fa
   if not @precincts.update(place, precinct => change(edit precinct)) { fail Rejection.missing }
 }
 
-pub fn State.file(edit self, source: Name, place: Place, votes: [(Name, Votes)]) -> Report {
+pub fn State.file(edit self, source: Name, place: Place, submission: Submission) -> Report {
   // A report is taken exactly when it's in order.
   claim succeeds
     == ((old @ranking).rank_of(source) is not none
       and (old @precincts).row(place) is not none
       and (old @candidates).size > 0
-      and votes.size == (old @candidates).size
-      and (old @candidates).all(candidate => votes.any(((name, _)) => name == candidate)))
+      and match submission {
+        :count(votes) => votes.size == (old @candidates).size
+          and (old @candidates).all(candidate => votes.any(((name, _)) => name == candidate))
+        :figure(_) => (old @ranking).trusts(source)
+      })
 
   // It's filed under its own source, with each count for the candidate that it names.
   claim if succeeds {
-    result.source == source
-      and result.counts.size == @candidates.size
-      and every at, candidate in @candidates { votes.has((candidate, result.counts[at])) }
+    result.source == source and match submission {
+      :count(votes) => result.kind is :count
+        and result.counts.size == @candidates.size
+        and every at, candidate in @candidates { votes.has((candidate, result.counts[at])) }
+      :figure(cast) => result.kind is :figure and result.counts == [cast]
+    }
   }
 
   // Only its own precinct changes, and only as `Precinct.file` says.
@@ -156,14 +164,19 @@ pub fn State.file(edit self, source: Name, place: Place, votes: [(Name, Votes)])
   claim if succeeds {
     (old @precincts).row(place) is some(was)
       and @precincts.row(place) is some(now)
-      and after_filing(was, source, result.counts, @ranking) == (now, result)
+      and after_filing(was, source, result.kind, result.counts, @ranking) == (now, result)
   }
 
   if @ranking.rank_of(source) is none { fail Rejection.unranked }
+  if submission is :figure(_) and not @ranking.trusts(source) { fail Rejection.untrusted }
   @check_open()
-  counts = @in_ballot_order(votes)
+  (kind, counts): (Kind, Counts) = match submission {
+    :count(votes) => (:count, @in_ballot_order(votes))
+    :figure(cast) => (:figure, [cast])
+  }
+
   var precinct = @precinct(place)
-  report = precinct.file(source, counts, @ranking)
+  report = precinct.file(source, kind, counts, @ranking)
   @precincts.put(place, precinct)
   report
 }
@@ -231,10 +244,11 @@ pub fn State.region_after(self, region: Name?) -> Name? {
 fn after_filing(
   take precinct: Precinct,
   source: Name,
+  kind: Kind,
   counts: Counts,
   ranking: Ranking,
 ) -> (Precinct, Report) {
-  report = precinct.file(source, counts, ranking)
+  report = precinct.file(source, kind, counts, ranking)
   (precinct, report)
 }
 
@@ -257,17 +271,18 @@ spec fn State.last_id(self, place: Place) -> Int {
 spec fn keeps_ids(before: State, after: State, place: Place) -> Bool {
   after.last_id(place) >= before.last_id(place) and every report in after.reports_kept(place) {
     before.last_id(place) < Int(report.id) <= after.last_id(place)
-      or any was in before.reports_kept(place) {
-        (was.id, was.source, was.counts) == (report.id, report.source, report.counts)
-      }
+      or any was in before.reports_kept(place) { was == Report { ..report, status: was.status } }
   }
 }
 
-// Whether every report has a count for each candidate, and none is for a ballot that's yet to come.
+// Whether every count has votes for each candidate, and no report is for a ballot that's yet to
+// come.
 spec fn State.has_whole_reports(self) -> Bool {
   every place: Place {
     (if @dropped.row(place) is some(dropped) { dropped.ballot <= @ballot })
-      and every report in @reports_kept(place) { report.counts.size == @candidates.size }
+      and every report in @reports_kept(place) {
+        report.kind is :figure or report.counts.size == @candidates.size
+      }
   }
 }
 

@@ -6,7 +6,7 @@ fn is_allowed(make_edit: fn(edit State) fails Rejection, registered: Registered 
   before.set_precinct(("north", "1"), registered)
   before.ranking.set("county", 1)
   before.open(["ann", "bob"])
-  _ = before.file("county", ("north", "1"), [("ann", 6), ("bob", 4)])
+  _ = before.file("county", ("north", "1"), :count([("ann", 6), ("bob", 4)]))
 
   var after = copy before, tx = saved_state.fake_tx("", Moment.epoch())
   make_edit(edit after)
@@ -21,7 +21,9 @@ test "the candidates can't change under a report" {
 
 test "a report can't leave out a candidate" {
   expect not is_allowed(state => {
-    state.edit_precinct(("north", "1"), precinct => { _ = precinct.file("wire", [900], Ranking()) })
+    state.edit_precinct(("north", "1"), precinct => {
+      _ = precinct.file("wire", :count, [900], Ranking())
+    })
   })
 }
 

@@ -93,11 +93,11 @@ fn respond(client: Client, request: Request) -> Text {
   // What's carried out is what was asked for, and nothing is confirmed without being carried out.
   claim before queries.run(_, query) { request == :query(query) }
   claim before commands.run(_, command) { request == :command(command) }
-  claim before State.file(_, source, place, votes) {
+  claim before State.file(_, source, place, submission) {
     client == :source(source)
       and request is :report(named, given)
       and named == place
-      and given == votes
+      and given == submission
   }
 
   claim if succeeds and request is :command(_) { commands.run returned _ }
@@ -111,9 +111,9 @@ fn respond(client: Client, request: Request) -> Text {
       run_command(name, command)
       "OK"
     }
-    (:source(name), :report(place, votes)) => database.change(
+    (:source(name), :report(place, submission)) => database.change(
       rules.no_caller(),
-      (state, _) => commands.report(edit state, name, place, votes),
+      (state, _) => commands.report(edit state, name, place, submission),
     )
     (:source(_), :query(_) | :command(_)) | (:editor(_), :report(_, _)) => fail Rejection.denied
   }

@@ -51,7 +51,11 @@ test "the totals can be read when a source has sent the largest count from thous
   state.ranking.set("wire", 1)
   for i in 0..2_300 {
     state.set_precinct(("north", "{i}"), 0)
-    _ = state.file("wire", ("north", "{i}"), candidates.map(name => (name, 999_999_999_999)))
+    _ = state.file(
+      "wire",
+      ("north", "{i}"),
+      :count(candidates.map(name => (name, 999_999_999_999))),
+    )
   }
 
   expect state.totals_in(none).at_stake == 2_300 * 32 * 999_999_999_999
@@ -66,7 +70,7 @@ test "the largest election has a total and a verdict, whatever its precincts hav
   var ranking = Ranking(), precinct = Precinct(registered)
   ranking.set("wire", 1)
   for count in votes {
-    _ = precinct.file("wire", List.filled(candidate_count, count), ranking)
+    _ = precinct.file("wire", :count, List.filled(candidate_count, count), ranking)
   }
 
   standing = Standing(precinct, ranking)

@@ -1,4 +1,4 @@
-// Compares two cumulative counts of one precinct, to find likely typos. The thresholds are
+// Finds likely typos, mostly by comparing two cumulative counts of one precinct. The thresholds are
 // judgment calls: a false alarm costs an editor a look, and loses nothing.
 import ./values { Counts }
 
@@ -70,6 +70,9 @@ pub fn has_jump(counts: Counts, known: Counts) -> Bool {
 }
 
 fn has_doubled(votes: Int, known: Int) -> Bool { votes > 0 and votes >= 2 * known }
+
+// Whether a figure of the ballots cast is as small as a lost digit would make it.
+pub fn looks_low(cast: Int, registered: Int) -> Bool { cast <= registered / 10 }
 
 // ## Terms for claims
 // These follow README.md, and share no code or constant with the functions above.

@@ -14,6 +14,9 @@ pub const max_candidates = 32
 // This goes far past any registration, so that a count with extra digits is held and not refused.
 pub type Votes = Int where 0 <= it <= 999_999_999_999
 
+// All the ballots cast in a precinct. Feeds send 0 for "not known", so that isn't a figure.
+pub type Cast = Votes where it > 0
+
 // Each candidate's votes, in the order that the editors listed the candidates.
 pub type Counts = List<Votes> where it.size <= max_candidates
 
