@@ -170,6 +170,5 @@ test "a figure keeps its precinct and the candidates in use, and its rejection o
   desk.run(["REJECT north/1 1", "DROP north/1", "PRECINCT north/1 1000"])
   expect desk.cast("county", 550) == "OK 1 rejected"
   expect desk.report("county", 60, 40) == "OK 2 accepted"
-  expect desk.ask("SHOW north/1")
-    .contains(" registered=1000 counted=100 outstanding=900 dispute=none ")
+  expect desk.line().contains(" registered=1000 counted=100 outstanding=900 dispute=none ")
 }

@@ -63,6 +63,9 @@ pub fn Desk.run(edit self, lines: [Str]) {
   for line in lines { expect @ask(line) == "OK" }
 }
 
+// Returns north/1's line.
+pub fn Desk.line(edit self) -> Text { @ask("SHOW north/1").lines()[1] }
+
 // Returns the value of `name=value` in the first line of a listing.
 pub fn Desk.field(edit self, request: Str, name: Str) -> Text {
   reply = @ask(request)

@@ -73,3 +73,29 @@ test "a slip in the registration doesn't hide a final report whose source has lo
   _ = desk.ask("PRECINCT south/1 100")
   expect desk.ask("TOTAL").contains(" leader=bob lead=500 verdict=out_of_reach ")
 }
+
+test "figures of the ballots cast put a lead out of reach, for as long as they're trusted" {
+  var desk = Desk.trusting_county()
+  expect desk.report("county", 400, 140) == "OK 1 accepted"
+  first = desk.ask("TOTAL")
+  expect first.contains(" outstanding=760 at_stake=0 leader=ann lead=260 verdict=in_reach ")
+  expect desk.cast("county", 550) == "OK 2 accepted"
+  expect desk.cast("county", 160, "south/1") == "OK 1 accepted"
+  expect desk.ask("TOTAL")
+    .contains(" outstanding=170 ruled_out=590 at_stake=0 leader=ann lead=260 verdict=out_of_reach ")
+
+  desk.run(["UNTRUST county"])
+  expect desk.ask("TOTAL") == first
+  desk.run(["TRUST county"])
+  expect desk.verdict() == "out_of_reach"
+}
+
+test "a lead that only equals what the ceilings leave is in reach" {
+  var desk = Desk.trusting_county()
+  _ = desk.report("county", 400, 140)
+  _ = desk.cast("county", 160, "south/1")
+  _ = desk.cast("county", 639)
+  expect desk.verdict() == "out_of_reach"
+  _ = desk.cast("county", 640)
+  expect desk.verdict() == "in_reach"
+}

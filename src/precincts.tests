@@ -295,3 +295,68 @@ test "a figure is listed, but is never chosen or final" {
     "2 source=county rank=1 status=held:over_registration cast=1100",
   ]
 }
+
+test "a source can withdraw a figure that's low or has fallen, and an editor can accept it" {
+  var desk = Desk.trusting_county()
+  expect desk.cast("county", 100) == "OK 1 held:low"
+  expect desk.line()
+    == "north/1 registered=1000 counted=0 outstanding=1000 dispute=held source=none"
+  expect desk.cast("county", 550) == "OK 2 accepted"
+  expect desk.cast("county", 500) == "OK 3 held:decrease"
+  expect desk.statuses() == "2 accepted, 3 held:decrease"
+  expect desk.line().contains(" cast=550 counted=0 outstanding=1000 dispute=held ")
+  expect desk.cast("county", 550) == "OK 2 accepted"
+  expect desk.line().contains(" outstanding=550 dispute=none ")
+
+  expect desk.cast("county", 500) == "OK 4 held:decrease"
+  desk.run(["ACCEPT north/1 4"])
+  expect desk.statuses() == "4 accepted"
+  expect desk.line().contains(" cast=500 counted=0 outstanding=500 ")
+}
+
+test "a figure waits for an editor if it's above registration, even a lowered one" {
+  var desk = Desk.trusting_county()
+  expect desk.report("county", 400, 140) == "OK 1 accepted"
+  expect desk.cast("county", 1_100) == "OK 2 held:over_registration"
+  expect desk.cast("county", 550) == "OK 3 accepted"
+  expect desk.ask("TOTAL").contains(" disputed=1 counted=540 outstanding=760 at_stake=1180 ")
+  expect desk.ask("ACCEPT north/1 2") == "ERR too_many"
+  desk.run(["REJECT north/1 2"])
+  expect desk.cast("county", 1_100) == "OK 2 rejected"
+  expect desk.ask("TOTAL").contains(" outstanding=310 ruled_out=450 at_stake=0 ")
+
+  desk.run(["PRECINCT north/1 545"])
+  expect desk.statuses() == "1 accepted, 2 rejected, 3 held:over_registration"
+  expect desk.line().contains(" registered=545 counted=540 outstanding=5 dispute=held ")
+}
+
+test "an accepted figure lets a precinct close, but a new one above its final report is held" {
+  var desk = Desk.trusting_county()
+  expect desk.cast("county", 550) == "OK 1 accepted"
+  expect desk.report("county", 400, 140) == "OK 2 accepted"
+  desk.run(["FINAL north/1 2"])
+  expect desk.ask("TOTAL").contains(" closed=1 disputed=0 counted=540 outstanding=300 at_stake=0 ")
+  expect desk.cast("county", 550) == "OK 1 accepted"
+  expect desk.cast("county", 700) == "OK 3 held:after_final"
+  expect desk.ask("TOTAL")
+    .contains(" closed=0 disputed=1 counted=540 outstanding=760 at_stake=1080 ")
+  expect desk.ask("ACCEPT north/1 3") == "ERR final"
+  desk.run(["REOPEN north/1", "ACCEPT north/1 3"])
+  expect desk.line().contains(" cast=700 counted=540 outstanding=160 dispute=none ")
+}
+
+test "a new figure leaves a held count waiting, and a new count a held figure" {
+  var desk = Desk.trusting_county()
+  expect desk.cast("county", 550) == "OK 1 accepted"
+  expect desk.report("county", 400, 140) == "OK 2 accepted"
+  expect desk.report("county", 140, 400) == "OK 3 held:swapped"
+  expect desk.cast("county", 560) == "OK 4 accepted"
+  expect desk.statuses() == "2 accepted, 3 held:swapped, 4 accepted"
+  expect desk.line().contains(" cast=560 counted=540 outstanding=460 dispute=held ")
+
+  expect desk.cast("county", 56) == "OK 5 held:decrease"
+  expect desk.report("county", 410, 140) == "OK 6 accepted"
+  expect desk.statuses() == "4 accepted, 5 held:decrease, 6 accepted"
+  desk.run(["REJECT north/1 5"])
+  expect desk.line().contains(" cast=560 counted=550 outstanding=10 dispute=none ")
+}

@@ -52,6 +52,7 @@ fn total_line(state: State, region: Name?) -> Text {
   var line: Text = if region is some(name) { name } else { "*" }
   line.add(" precincts={total.precincts} reporting={total.reporting} closed={total.closed}")
   line.add(" disputed={total.disputed} counted={total.votes.sum()} outstanding={total.outstanding}")
+  if total.ruled_out > 0 { line.add(" ruled_out={total.ruled_out}") }
   line.add(
     " at_stake={total.at_stake} leader={leader} lead={lead.margin} verdict={lead.verdict.name}"
   )
@@ -90,8 +91,10 @@ fn show(state: State, place: Place) -> Text {
 }
 
 fn precinct_line(candidates: [Name], place: Place, standing: Standing) -> Text {
-  var line = "{place_text(place)} registered={standing.registered} counted={standing.counted()}"
-  line.add(" outstanding={standing.outstanding()} dispute={standing.dispute?.name else "none"}")
+  var line = "{place_text(place)} registered={standing.registered}"
+  if standing.ceiling is some(cast) { line.add(" cast={cast}") }
+  line.add(" counted={standing.counted()} outstanding={standing.outstanding()}")
+  line.add(" dispute={standing.dispute?.name else "none"}")
   chosen = standing.chosen else return "{line} source=none"
   line.add(" source={chosen.source} report={Int(chosen.id)} status={chosen.status.describe()}")
   "{line} {votes_text(candidates, chosen.counts)}"

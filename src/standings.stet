@@ -9,10 +9,12 @@ import ./values { Registered }
 pub type Dispute =
   | held      // A report is waiting for an editor.
   | conflict  // A count that stands can't be true if the chosen one is.
+  | cast      // An accepted count has more ballots than the ceiling.
 
 pub type Standing {
   pub readonly registered: Registered,
   pub readonly chosen: Report?,
+  pub readonly ceiling: Size?,  // the largest accepted figure from a trusted source
   pub readonly dispute: Dispute?,
   pub readonly largest_held: Size,  // the most ballots in any report that waits for an editor
 }
@@ -23,9 +25,27 @@ pub type Standing {
       and report.counts.sum() <= @registered
   }
 
+  claim if @ceiling is some(cast) { cast <= @registered }
+
+  // A count above the ceiling is disputed, unless it's final.
+  claim if @ceiling is some(cast) and @chosen is some(report) and @dispute is none {
+    report.status is :final or report.counts.sum() <= cast
+  }
+
 pub fn Standing.new(precinct: Precinct, ranking: Ranking) -> Standing {
   claim result.registered == precinct.registered
   claim result.chosen == choice.choose(precinct.reports, ranking)
+
+  // The ceiling is the largest accepted figure from a trusted source, if there's any.
+  claim every report in precinct.reports {
+    if is_good_figure(report, ranking) {
+      result.ceiling is some(cast) and report.counts.sum() <= cast
+    }
+  }
+
+  claim if result.ceiling is some(cast) {
+    precinct.reports.any(report => is_good_figure(report, ranking) and report.counts.sum() == cast)
+  }
 
   // No held count from a ranked source is overlooked, nor a held figure from a trusted one.
   claim every report in precinct.reports {
@@ -34,12 +54,18 @@ pub fn Standing.new(precinct: Precinct, ranking: Ranking) -> Standing {
     }
   }
 
-  // A precinct is disputed exactly when a report waits for an editor, or contradicts the chosen
-  // one.
+  // A precinct is disputed exactly when a report waits for an editor, contradicts the chosen
+  // one, or is above a ceiling that no final report overrules. It's given the first that applies.
   claim (result.dispute is some(:held)) == precinct.reports.any(report => waits(report, ranking))
-  claim (result.dispute is not none) == precinct.reports.any(report => {
+  claim (result.dispute is some(:held | :conflict)) == precinct.reports.any(report => {
     waits(report, ranking) or disputes(report, result.chosen, ranking)
   })
+
+  claim if result.dispute is not some(:held | :conflict) {
+    (result.dispute is some(:cast))
+      == (precinct.reports.all(report => report.status is not :final)
+        and precinct.reports.any(report => is_above(report, result.ceiling, ranking)))
+  }
 
   // What's at stake isn't overstated.
   claim result.largest_held == 0 or any report in precinct.reports {
@@ -47,7 +73,8 @@ pub fn Standing.new(precinct: Precinct, ranking: Ranking) -> Standing {
   }
 
   chosen = choice.choose(precinct.reports, ranking)
-  dispute = find_dispute(precinct.reports, chosen, ranking)
+  ceiling = find_ceiling(precinct.reports, ranking)
+  dispute = find_dispute(precinct.reports, chosen, ceiling, ranking)
   var largest_held = 0
   for at, report in precinct.reports {
     // The prover can find this for itself, but only by a long search.
@@ -60,7 +87,7 @@ pub fn Standing.new(precinct: Precinct, ranking: Ranking) -> Standing {
     }
   }
 
-  Standing { registered: precinct.registered, chosen, dispute, largest_held }
+  Standing { registered: precinct.registered, chosen, ceiling, dispute, largest_held }
 }
 
 fn is_heeded(report: Report, ranking: Ranking) -> Bool {
@@ -70,14 +97,28 @@ fn is_heeded(report: Report, ranking: Ranking) -> Bool {
   }
 }
 
-fn find_dispute(reports: [Report], chosen: Report?, ranking: Ranking) -> Dispute? {
+fn find_ceiling(reports: [Report], ranking: Ranking) -> Size? {
+  var ceiling: Size? = none
+  for report in reports {
+    if report.kind is :figure and report.stands() and is_heeded(report, ranking) {
+      ceiling = max(ceiling else 0, report.ballots())
+    }
+  }
+
+  ceiling
+}
+
+fn find_dispute(reports: [Report], chosen: Report?, ceiling: Size?, ranking: Ranking) -> Dispute? {
   var dispute: Dispute? = none
   for report in reports {
     if not is_heeded(report, ranking) { continue }
     if report.status is :held(_) { return :held }
-    if report.kind is :figure { continue }
-    if report.stands() and chosen is some(counted) and contradicts(report, counted) {
+    if report.kind is :figure or not report.stands() { continue }
+    counted = chosen else continue
+    if contradicts(report, counted) {
       dispute = :conflict
+    } else if counted.status is not :final and ceiling is some(cast) and report.ballots() > cast {
+      dispute = dispute else :cast
     }
   }
 
@@ -106,7 +147,16 @@ pub fn Standing.is_closed(self) -> Bool {
 pub fn Standing.outstanding(self) -> Int {
   claim result == @could_remain() and result >= 0
 
-  if @is_closed() { 0 } else { @registered - @counted() }
+  if @is_closed() { 0 } else { @registered - @ruled_out() - @counted() }
+}
+
+// How much the ceiling takes off the outstanding ballots. A dispute may mean that it's wrong, and
+// a closed precinct has no need of it.
+pub fn Standing.ruled_out(self) -> Int {
+  claim result == @could_remain_without_figures() - @could_remain() and result >= 0
+
+  cast = @ceiling else return 0
+  if @dispute is none and not @is_closed() { @registered - cast } else { 0 }
 }
 
 // How far a dispute could move a lead, on top of the outstanding ballots. A counted vote that goes
@@ -128,6 +178,19 @@ spec fn waits(report: Report, ranking: Ranking) -> Bool {
   report.status is :held(_) and has_a_say(report, ranking)
 }
 
+spec fn is_good_figure(report: Report, ranking: Ranking) -> Bool {
+  report.kind is :figure and report.status is :accepted and ranking.trusts(report.source)
+}
+
+// Whether it's a ranked source's accepted count, with more ballots than the ceiling.
+spec fn is_above(report: Report, ceiling: Size?, ranking: Ranking) -> Bool {
+  report.kind is :count
+    and report.status is :accepted
+    and ranking.rank_of(report.source) is not none
+    and ceiling is some(cast)
+    and report.counts.sum() > cast
+}
+
 // Whether the report is a count that stands, and can't be true if the chosen one is.
 spec fn disputes(report: Report, chosen: Report?, ranking: Ranking) -> Bool {
   counted = chosen else return false
@@ -142,8 +205,19 @@ pub spec fn Standing.chosen_votes(self, candidate: Int) -> Int {
   report.counts.get(candidate) else 0
 }
 
-// Every registered voter who isn't counted, unless an editor's final report is undisputed.
+// Every ballot that was cast and isn't counted, if an undisputed precinct has a ceiling and no
+// final report.
 pub spec fn Standing.could_remain(self) -> Int {
+  if @ceiling is some(cast) and @dispute is none {
+    report = @chosen else return cast
+    if report.status is not :final { return cast - report.counts.sum() }
+  }
+
+  @could_remain_without_figures()
+}
+
+// Every registered voter who isn't counted, unless an editor's final report is undisputed.
+pub spec fn Standing.could_remain_without_figures(self) -> Int {
   report = @chosen else return @registered
   if report.status is :final and @dispute is none { 0 } else { @registered - report.counts.sum() }
 }

@@ -95,3 +95,57 @@ test "a held figure disputes its precinct for as long as its source is trusted" 
   desk.run(["TRUST county"])
   expect desk.field("TOTAL", "at_stake") == "1180"
 }
+
+test "the ceiling is the largest figure from a trusted source, whatever its rank" {
+  var desk = Desk.trusting_county()
+  expect desk.cast("wire", 600) == "ERR untrusted"
+  expect desk.ask("TRUST rita") == "ERR unranked"
+  expect desk.cast("county", 0) == "ERR bad_number"
+  expect desk.cast("county", 5, "east/1") == "ERR missing"
+  expect desk.cast("county", 550) == "OK 1 accepted"
+  desk.run(["TRUST wire"])
+  expect desk.cast("wire", 600) == "OK 2 accepted"
+  expect desk.line()
+    == "north/1 registered=1000 cast=600 counted=0 outstanding=600 dispute=none source=none"
+  expect desk.ask("FINAL north/1 2") == "ERR no_votes"
+
+  desk.run(["UNRANK wire", "RANK wire 2"])
+  expect desk.cast("wire", 600) == "ERR untrusted"
+  expect desk.line().contains(" cast=550 counted=0 outstanding=550 ")
+}
+
+test "a count above the ceiling is a dispute, even if it isn't chosen, until a figure covers it" {
+  var desk = Desk.trusting_county()
+  expect desk.cast("county", 550) == "OK 1 accepted"
+  expect desk.report("county", 300, 200) == "OK 2 accepted"
+  expect desk.report("wire", 340, 220) == "OK 3 accepted"
+  expect desk.ask("DISPUTES")
+    .starts_with("OK 1\nnorth/1 registered=1000 cast=550 counted=500 outstanding=500 dispute=cast ")
+  expect desk.ask("TOTAL").contains(" disputed=1 counted=500 outstanding=800 at_stake=1000 ")
+  expect desk.cast("county", 570) == "OK 4 accepted"
+  expect desk.line().contains(" cast=570 counted=500 outstanding=70 dispute=none ")
+}
+
+test "a hold or a conflict comes ahead of a count above the ceiling" {
+  var desk = Desk.trusting_county()
+  _ = desk.cast("county", 550)
+  _ = desk.report("county", 350, 200)
+  expect desk.dispute() == "none"
+  _ = desk.report("county", 351, 200)
+  expect desk.dispute() == "cast"
+  _ = desk.report("wire", 300, 201)
+  expect desk.dispute() == "conflict"
+  _ = desk.cast("county", 549)
+  expect desk.dispute() == "held"
+}
+
+test "a final report overrules a ceiling that's below it, until the precinct is reopened" {
+  var desk = Desk.trusting_county()
+  _ = desk.cast("county", 500)
+  _ = desk.report("county", 400, 140)
+  _ = desk.report("wire", 390, 140)
+  desk.run(["FINAL north/1 2"])
+  expect desk.line().contains(" cast=500 counted=540 outstanding=0 dispute=none ")
+  desk.run(["REOPEN north/1"])
+  expect desk.line().contains(" cast=500 counted=540 outstanding=460 dispute=cast ")
+}

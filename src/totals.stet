@@ -8,6 +8,7 @@ pub type Stake = Int where 0 <= it <= 1 << 62
 pub data Totals {
   votes: List<Size>,  // for each candidate
   outstanding: Size,  // the most ballots that could remain
+  ruled_out: Size,    // how much the ceilings took off that
   at_stake: Stake,    // how much further the disputes could move a lead
   precincts: Int,
   reporting: Int,
@@ -23,11 +24,14 @@ pub fn add_up(standings: [Standing], candidate_count: Size) -> Totals {
   }
 
   claim result.outstanding == standings.sum(standing => standing.could_remain())
+  claim result.ruled_out
+    == standings.sum(standing => standing.could_remain_without_figures() - standing.could_remain())
   claim result.at_stake == standings.sum(standing => standing.at_stake())
 
   Totals {
     votes: List.filled_by(candidate_count, at => standings.sum(standing => standing.votes_for(at))),
     outstanding: standings.sum(standing => standing.outstanding()),
+    ruled_out: standings.sum(standing => standing.ruled_out()),
     at_stake: standings.sum(standing => standing.at_stake()),
     precincts: standings.size,
     reporting: standings.count(standing => standing.chosen is not none),
