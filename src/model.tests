@@ -13,10 +13,13 @@ type Step =
   | report(precinct: Three, source: Three, tens: [Tens; 4])
   | report_more(precinct: Three, source: Three, more: [Three; 4], slip: Slip?)
   | zeros(precinct: Three, source: Three)
+  | figure(precinct: Three, source: Three, tens: Tens)
+  | close_figure(precinct: Three, source: Three, pick: Three, gap: Three)  // within 1 of a report
   | repeat(precinct: Three, pick: Three)
-  | replay(precinct: Three, source: Three)
+  | replay(precinct: Three, source: Three, is_figure: Bool)
   | register(precinct: Three, tens: Tens)
   | rank(source: Three, rank: Three)  // A rank of 0 removes the source.
+  | trust(source: Three, is_trusted: Bool)
   | decide(precinct: Three, pick: Three, decision: Decision)
   | reopen(precinct: Three)
   | drop(precinct: Three, changes_ballot: Bool)  // If that's allowed, it's then added again.
@@ -35,9 +38,12 @@ const names: List<Text> = ["ann", "bob", "cy", "di"]
 
 // The model never removes a report, so its id is its position plus one.
 type Mark = accepted | held(Text) | rejected | final | replaced
-data Entry { id: Int, source: Int, votes: List<Int>, mark: Mark }
+
+// A figure's `votes` is just its number of ballots.
+data Entry { id: Int, source: Int, is_figure: Bool, votes: List<Int>, mark: Mark }
+data Rank { number: Int, is_trusted: Bool }
 data Sheet { registered: Int, entries: List<Entry> = [] }
-data Model { ballot_size: Int, sheets: List<Sheet>, ranks: List<Int> }
+data Model { ballot_size: Int, sheets: List<Sheet>, ranks: List<Rank> }
 
 // ## Typos
 
@@ -81,26 +87,36 @@ fn Mark.text(self) -> Text {
   }
 }
 
-fn Sheet.replace(edit self, source: Int, is_replaced: fn(Entry) -> Bool) {
+fn Sheet.replace(edit self, source: Int, is_figure: Bool, is_replaced: fn(Entry) -> Bool) {
   for edit entry in @entries {
-    if entry.source == source and is_replaced(entry) { entry.mark = :replaced }
+    if entry.source == source and entry.is_figure == is_figure and is_replaced(entry) {
+      entry.mark = :replaced
+    }
   }
 }
 
-fn Sheet.heard(self, ranks: [Int]) -> List<Entry> {
-  @entries.filter(entry => entry.mark == :final or ranks[entry.source] > 0)
+fn Sheet.sent(self, source: Int, is_figure: Bool) -> List<Entry> {
+  @entries.filter(entry => entry.source == source and entry.is_figure == is_figure)
 }
 
-// Returns the reports that could be chosen, with the best first.
-fn Sheet.usable(self, ranks: [Int]) -> List<Entry> {
-  @heard(ranks).filter(entry => entry.mark is :accepted | :final).sorted_by(entry => {
-    ballots = entry.votes.sum()
-    (entry.mark != :final, ballots == 0, ranks[entry.source], -ballots)
+fn Sheet.heard(self, ranks: [Rank]) -> List<Entry> {
+  @entries.filter(entry => {
+    rank = ranks[entry.source]
+    if entry.is_figure { rank.is_trusted } else { entry.mark == :final or rank.number > 0 }
   })
 }
 
-fn Sheet.mark_for(self, source: Int, votes: [Int], ranks: [Int]) -> Mark {
-  own = @entries.filter(entry => entry.source == source and entry.mark is :accepted | :final)
+// Returns the reports that could be chosen, with the best first.
+fn Sheet.usable(self, ranks: [Rank]) -> List<Entry> {
+  counts = @heard(ranks).filter(entry => not entry.is_figure)
+  counts.filter(entry => entry.mark is :accepted | :final).sorted_by(entry => {
+    ballots = entry.votes.sum()
+    (entry.mark != :final, ballots == 0, ranks[entry.source].number, -ballots)
+  })
+}
+
+fn Sheet.mark_for(self, source: Int, votes: [Int], ranks: [Rank]) -> Mark {
+  own = @sent(source, is_figure: false).filter(entry => entry.mark is :accepted | :final)
   known = own + copy @usable(ranks).first_items(1)
   if votes.sum() > @registered { return :held("over_registration") }
   if @entries.any(entry => entry.mark == :final and not is_within(votes, entry.votes)) {
@@ -113,15 +129,29 @@ fn Sheet.mark_for(self, source: Int, votes: [Int], ranks: [Int]) -> Mark {
   :accepted
 }
 
+fn Sheet.mark_for_figure(self, source: Int, cast: Int) -> Mark {
+  if cast > @registered { return :held("over_registration") }
+  if @entries.any(entry => entry.mark == :final and cast > entry.votes.sum()) {
+    return :held("after_final")
+  }
+
+  if @sent(source, is_figure: true).any(own => own.mark == :accepted and cast < own.votes[0]) {
+    return :held("decrease")
+  }
+
+  if 10 * cast <= @registered { :held("low") } else { :accepted }
+}
+
 // Returns the reply that the source should get.
-fn Sheet.report(edit self, source: Int, votes: List<Int>, ranks: [Int]) -> Text {
-  if ranks[source] == 0 { return "ERR unranked" }
-  repeated = @entries.first_where(
-    entry => entry.mark != :replaced and entry.source == source and entry.votes == votes
-  )
+fn Sheet.report(edit self, source: Int, is_figure: Bool, votes: List<Int>, ranks: [Rank]) -> Text {
+  if is_figure and votes[0] <= 0 { return "ERR bad_number" }
+  if ranks[source].number == 0 { return "ERR unranked" }
+  if is_figure and not ranks[source].is_trusted { return "ERR untrusted" }
+  sent = @sent(source, is_figure)
+  repeated = sent.first_where(entry => entry.mark != :replaced and entry.votes == votes)
   if repeated is some(entry) {
     if entry.mark is :accepted | :final {
-      @replace(source, earlier => {
+      @replace(source, is_figure, earlier => {
         earlier.mark is :held(reason)
           and reason != "over_registration"
           and is_within(earlier.votes, votes)
@@ -131,9 +161,14 @@ fn Sheet.report(edit self, source: Int, votes: List<Int>, ranks: [Int]) -> Text 
     return "OK {entry.id} {entry.mark.text()}"
   }
 
-  mark = @mark_for(source, votes, ranks)
+  mark = if is_figure {
+    @mark_for_figure(source, votes[0])
+  } else {
+    @mark_for(source, votes, ranks)
+  }
+
   registered = @registered
-  @replace(source, earlier => match earlier.mark {
+  @replace(source, is_figure, earlier => match earlier.mark {
     :held(reason) if reason == "over_registration" or earlier.votes.sum() > registered =>
       votes.sum() > registered
     :held(_) => votes.any(count => count > 0)
@@ -141,7 +176,7 @@ fn Sheet.report(edit self, source: Int, votes: List<Int>, ranks: [Int]) -> Text 
     :rejected | :final | :replaced => false
   })
 
-  @entries.push(Entry { id: @entries.size + 1, source, votes, mark })
+  @entries.push(Entry { id: @entries.size + 1, source, is_figure, votes, mark })
   "OK {@entries.size} {mark.text()}"
 }
 
@@ -154,10 +189,11 @@ fn Sheet.decide(edit self, at: Int, decision: Decision) -> Text {
     return "OK"
   }
 
+  if entry.is_figure and decision == :final { return "ERR no_votes" }
   if entry.mark == :final or (entry.mark == :accepted and decision == :accept) { return "OK" }
   if entry.votes.sum() > @registered { return "ERR too_many" }
   if @entries.any(other => other.mark == :final) { return "ERR final" }
-  @replace(entry.source, earlier => earlier.mark == :accepted)
+  @replace(entry.source, entry.is_figure, earlier => earlier.mark == :accepted)
   @entries[at].mark = if decision == :final { :final } else { :accepted }
   "OK"
 }
@@ -178,7 +214,17 @@ fn Sheet.register(edit self, registered: Int) -> Text {
   "OK"
 }
 
-fn Sheet.dispute(self, ranks: [Int]) -> Text {
+fn Sheet.ceiling(self, ranks: [Rank]) -> Int? {
+  figures = @heard(ranks).filter(entry => entry.is_figure and entry.mark == :accepted)
+  figures.map(entry => entry.votes[0]).max()
+}
+
+// Returns the ceiling, unless a final report overrules it.
+fn Sheet.ceiling_in_force(self, ranks: [Rank]) -> Int? {
+  if @entries.any(entry => entry.mark == :final) { none } else { @ceiling(ranks) }
+}
+
+fn Sheet.dispute(self, ranks: [Rank]) -> Text {
   if @heard(ranks).any(entry => entry.mark is :held(_)) { return "held" }
   usable = @usable(ranks)
   chosen = usable.first() else return "none"
@@ -187,20 +233,30 @@ fn Sheet.dispute(self, ranks: [Int]) -> Text {
       or (chosen.mark == :final and not is_within(entry.votes, chosen.votes))
   })
 
-  if has_conflict { "conflict" } else { "none" }
+  if has_conflict { return "conflict" }
+  cast = @ceiling_in_force(ranks) else return "none"
+  if usable.any(entry => entry.votes.sum() > cast) { "cast" } else { "none" }
 }
 
-fn Sheet.counted(self, ranks: [Int]) -> Int { @usable(ranks).first()?.votes.sum() else 0 }
+fn Sheet.counted(self, ranks: [Rank]) -> Int { @usable(ranks).first()?.votes.sum() else 0 }
 
-fn Sheet.is_closed(self, ranks: [Int]) -> Bool {
+fn Sheet.is_closed(self, ranks: [Rank]) -> Bool {
   @entries.any(entry => entry.mark == :final) and @dispute(ranks) == "none"
 }
 
-fn Sheet.outstanding(self, ranks: [Int]) -> Int {
+fn Sheet.outstanding(self, ranks: [Rank]) -> Int {
+  if @dispute(ranks) == "none" and @ceiling_in_force(ranks) is some(cast) {
+    return cast - @counted(ranks)
+  }
+
+  @uncounted_voters(ranks)
+}
+
+fn Sheet.uncounted_voters(self, ranks: [Rank]) -> Int {
   if @is_closed(ranks) { 0 } else { @registered - @counted(ranks) }
 }
 
-fn Sheet.at_stake(self, ranks: [Int]) -> Int {
+fn Sheet.at_stake(self, ranks: [Rank]) -> Int {
   if @dispute(ranks) == "none" { return 0 }
   held = @heard(ranks).filter(entry => entry.mark is :held(_))
   excess = held.map(entry => entry.votes.sum() - @registered).max() else 0
@@ -214,7 +270,9 @@ fn Model.take_step(edit self, edit desk: Desk, step: Step) {
     :report(precinct, source, tens) =>
       @report(edit desk, precinct, source, List.filled_by(@ballot_size, at => 10 * tens[at]))
     :report_more(precinct, source, more, slip) => {
-      latest = @sheets[precinct].entries.last_where(entry => entry.mark is :accepted | :final)
+      latest = @sheets[precinct].entries.last_where(
+        entry => not entry.is_figure and entry.mark is :accepted | :final
+      )
       votes = List.filled_by(@ballot_size, at => {
         gain = if at % 2 == 0 { 10 * more[at] } else { more[at] }
         gain + if latest is some(entry) { entry.votes[at] } else { 0 }
@@ -223,11 +281,19 @@ fn Model.take_step(edit self, edit desk: Desk, step: Step) {
       @report(edit desk, precinct, source, mistyped(votes, slip))
     }
     :zeros(precinct, source) => @report(edit desk, precinct, source, List.filled(@ballot_size, 0))
+    :figure(precinct, source, tens) => {
+      cast = @sheets[precinct].registered * (2 * tens + 1) / 10
+      @report(edit desk, precinct, source, [cast], is_figure: true)
+    }
+    :close_figure(precinct, source, pick, gap) => {
+      entry = copy @sheets[precinct].entries.reversed().get(pick) else return
+      @report(edit desk, precinct, source, [entry.votes.sum() + gap - 1], is_figure: true)
+    }
     :repeat(precinct, pick) => {
       entry = copy @sheets[precinct].entries.reversed().get(pick) else return
-      @report(edit desk, precinct, entry.source, entry.votes)
+      @report(edit desk, precinct, entry.source, entry.votes, entry.is_figure)
     }
-    :replay(precinct, source) => @replay(edit desk, precinct, source)
+    :replay(precinct, source, is_figure) => @replay(edit desk, precinct, source, is_figure)
     :register(precinct, tens) => {
       registered = 5 * @ballot_size * tens
       reply = desk.ask("PRECINCT {places[precinct]} {registered}")
@@ -235,8 +301,18 @@ fn Model.take_step(edit self, edit desk: Desk, step: Step) {
     }
     :rank(source, rank) => {
       if rank > 0 { desk.run(["RANK {sources[source]} {rank}"]) }
-      if rank == 0 and @ranks[source] > 0 { desk.run(["UNRANK {sources[source]}"]) }
-      @ranks[source] = rank
+      if rank == 0 and @ranks[source].number > 0 { desk.run(["UNRANK {sources[source]}"]) }
+      @ranks[source] = Rank { number: rank, is_trusted: rank > 0 and @ranks[source].is_trusted }
+    }
+    :trust(source, true) => {
+      is_ranked = @ranks[source].number > 0
+      expect desk.ask("TRUST {sources[source]}") == if is_ranked { "OK" } else { "ERR unranked" }
+      @ranks[source].is_trusted = is_ranked
+    }
+    :trust(source, false) => {
+      reply = desk.ask("UNTRUST {sources[source]}")
+      expect reply == if @ranks[source].is_trusted { "OK" } else { "ERR untrusted" }
+      @ranks[source].is_trusted = false
     }
     :decide(precinct, pick, decision) => {
       id = @sheets[precinct].entries.size - pick
@@ -270,20 +346,20 @@ fn Model.change_ballot(edit self, edit desk: Desk, dropped: Int) {
   for edit entry in @sheets[dropped].entries { entry.mark = :replaced }
 }
 
-// Sends a source's earlier counts again, up to the one that stands. Whatever the model says of each
-// reply, the desk mustn't end up with a report or a dispute that it didn't have.
-fn Model.replay(edit self, edit desk: Desk, precinct: Int, source: Int) {
-  sent = @sheets[precinct].entries.filter(entry => entry.source == source)
+// Sends a source's earlier counts or figures again, up to the one that stands. Whatever the model
+// says of each reply, the desk mustn't end up with a report or a dispute that it didn't have.
+fn Model.replay(edit self, edit desk: Desk, precinct: Int, source: Int, is_figure: Bool) {
+  sent = @sheets[precinct].sent(source, is_figure)
   latest = sent.first_where(entry => entry.mark is :accepted | :final) else return
   show = "SHOW {places[precinct]}"
   before = desk.ask(show)
 
   // Each count goes once, or every replay would double the next one.
   for votes in Set.of(sent.map(entry => entry.votes)) {
-    if is_within(votes, latest.votes) { @report(edit desk, precinct, source, votes) }
+    if is_within(votes, latest.votes) { @report(edit desk, precinct, source, votes, is_figure) }
   }
 
-  @report(edit desk, precinct, source, latest.votes)
+  @report(edit desk, precinct, source, latest.votes, is_figure)
   expect desk.ask(show).lines()[2..].all(line => before.lines().has(line))
   if before.contains(" dispute=none ") { expect desk.field(show, "dispute") == "none" }
 }
@@ -300,9 +376,21 @@ fn mistyped(take votes: List<Int>, slip: Slip?) -> List<Int> {
   votes
 }
 
-fn Model.report(edit self, edit desk: Desk, precinct: Int, source: Int, votes: List<Int>) {
-  reply = desk.ask("REPORT {places[precinct]} {votes_text(votes)}", sources[source])
-  expect reply == @sheets[precinct].report(source, votes, @ranks)
+fn Model.report(
+  edit self,
+  edit desk: Desk,
+  precinct: Int,
+  source: Int,
+  votes: List<Int>,
+  is_figure: Bool = false,
+) {
+  reply = if is_figure {
+    desk.cast(sources[source], votes[0], places[precinct])
+  } else {
+    desk.ask("REPORT {places[precinct]} {votes_text(votes)}", sources[source])
+  }
+
+  expect reply == @sheets[precinct].report(source, is_figure, votes, @ranks)
 }
 
 // ## What an editor should read
@@ -319,6 +407,8 @@ fn Model.total_line(self, label: Str, sheets: [Sheet]) -> Text {
   closed = sheets.count(sheet => sheet.is_closed(@ranks))
   disputed = sheets.count(sheet => sheet.dispute(@ranks) != "none")
   outstanding = sheets.sum(sheet => sheet.outstanding(@ranks))
+  ruled_out = sheets.sum(sheet => sheet.uncounted_voters(@ranks)) - outstanding
+  ruled_out_text: Text = if ruled_out == 0 { "" } else { " ruled_out={ruled_out}" }
   at_stake = sheets.sum(sheet => sheet.at_stake(@ranks))
 
   order = List.filled_by(@ballot_size, at => at).sorted_by(at => -votes[at])
@@ -328,14 +418,16 @@ fn Model.total_line(self, label: Str, sheets: [Sheet]) -> Text {
   if lead > outstanding { verdict = "disputed" }
   if lead > outstanding + at_stake { verdict = "out_of_reach" }
   "{label} precincts={sheets.size} reporting={chosen.size} closed={closed} disputed={disputed} "
-    + "counted={votes.sum()} outstanding={outstanding} at_stake={at_stake} "
+    + "counted={votes.sum()} outstanding={outstanding}{ruled_out_text} at_stake={at_stake} "
     + "leader={leader} lead={lead} verdict={verdict} votes {votes_text(votes)}"
 }
 
 fn Model.precinct_line(self, precinct: Int) -> Text {
   sheet = @sheets[precinct]
-  line = "{places[precinct]} registered={sheet.registered} counted={sheet.counted(@ranks)} "
-    + "outstanding={sheet.outstanding(@ranks)} dispute={sheet.dispute(@ranks)}"
+  ceiling = sheet.ceiling(@ranks).map(cast => " cast={cast}") else ""
+  line =
+    "{places[precinct]} registered={sheet.registered}{ceiling} counted={sheet.counted(@ranks)} "
+      + "outstanding={sheet.outstanding(@ranks)} dispute={sheet.dispute(@ranks)}"
   usable = sheet.usable(@ranks)
   chosen = usable.first() else return "{line} source=none"
   "{line} source={sources[chosen.source]} report={chosen.id} status={chosen.mark.text()} "
@@ -344,19 +436,23 @@ fn Model.precinct_line(self, precinct: Int) -> Text {
 
 fn Model.report_lines(self, precinct: Int) -> List<Text> {
   @sheets[precinct].entries.filter(entry => entry.mark != :replaced).map(entry => {
-    rank: Text = if @ranks[entry.source] > 0 { "{@ranks[entry.source]}" } else { "none" }
+    number = @ranks[entry.source].number
+    rank: Text = if number > 0 { "{number}" } else { "none" }
     "{entry.id} source={sources[entry.source]} rank={rank} status={entry.mark.text()} "
-      + "votes {votes_text(entry.votes)}"
+      + if entry.is_figure { "cast={entry.votes[0]}" } else { "votes {votes_text(entry.votes)}" }
   })
 }
 
-fn check_night(ballot_size: BallotSize, steps: [Step]) {
+fn check_night(ballot_size: BallotSize, trusted: [Bool], steps: [Step]) {
   // The first precinct is tight enough for counts to pass its registration, and the others have
   // room for an extra digit.
   sheets = [30 * ballot_size, 1_000, 1_000].map(registered => Sheet { registered })
-  var desk = Desk.opened(), model = Model { ballot_size, sheets, ranks: [1, 2, 2] }
+  ranks = [1, 2, 2].map(number => Rank { number, is_trusted: false })
+  var desk = Desk.opened(), model = Model { ballot_size, sheets, ranks }
   desk.run(["OPEN {names[..ballot_size].join(" ")}"])
   for at, sheet in model.sheets { desk.run(["PRECINCT {places[at]} {sheet.registered}"]) }
+
+  for source, is_trusted in trusted { model.take_step(edit desk, :trust(source, is_trusted)) }
 
   for step in steps {
     model.take_step(edit desk, step)
@@ -374,14 +470,19 @@ fn check_night(ballot_size: BallotSize, steps: [Step]) {
   }
 }
 
-test "every reply agrees with the model" (ballot_size: BallotSize, steps: List<Step>) {
-  check_night(ballot_size, steps)
+test "every reply agrees with the model" (
+  ballot_size: BallotSize,
+  trusted: [Bool; 3],
+  steps: List<Step>,
+) {
+  check_night(ballot_size, trusted, steps)
 }
 
 // Generated lists tend to be short, and a precinct takes a while to gather reports.
 test "every reply agrees with the model on a long night" (
   ballot_size: BallotSize,
-  steps: [Step; 60],
+  trusted: [Bool; 3],
+  steps: [Step; 80],
 ) {
-  check_night(ballot_size, steps)
+  check_night(ballot_size, trusted, steps)
 }
