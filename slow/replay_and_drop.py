@@ -1,6 +1,6 @@
 #!/usr/bin/env python3
-"""Goes on from the election in test/largest.py. Sources replay their counts in its most crowded
-precinct, and then editors drop every precinct, change the candidates and add them all again.
+"""Goes on from the election in test/largest.py. Sources replay their counts and figures in its most
+crowded precinct, and then editors drop every precinct, change the candidates and add them all again.
 
 This takes over a minute, so the gate leaves it out.
 """
@@ -9,7 +9,8 @@ from pathlib import Path
 
 sys.path.insert(0, str(Path(__file__).resolve().parent.parent / "test"))
 from largest import (
-    CLIENTS, PLACES, REGISTERED, SOURCES, Client, at_once, counts_of, run, set_up, timed, votes_text,
+    CAST, CLIENTS, PLACES, REGISTERED, SOURCES, Client, at_once, counts_of, run, set_up, timed,
+    votes_text,
 )
 
 CROWDED = PLACES[0]
@@ -24,6 +25,11 @@ def replay(share):
         assert source.send(f"REPORT {CROWDED} {votes_text([0] * 32)}").endswith(" held:decrease")
         assert source.send(request) == reply
 
+        reply = source.send(f"CAST {CROWDED} {CAST}")
+        assert reply.endswith(" accepted"), reply
+        assert source.send(f"CAST {CROWDED} {CAST - 1}").endswith(" held:decrease")
+        assert source.send(f"CAST {CROWDED} {CAST}") == reply
+
 
 def drop(share):
     editor = Client("eve")
@@ -36,18 +42,18 @@ def drop(share):
 def replay_and_drop():
     eve = Client("eve")
 
-    # Each source is left with its count above registration and its accepted one.
+    # Each source is left with its count above registration, its accepted one and its figure.
     timed("1,000 replays in one precinct", lambda: at_once(replay))
-    assert len(eve.listing(f"SHOW {CROWDED}")[1:]) == 2_000
+    assert len(eve.listing(f"SHOW {CROWDED}")[1:]) == 3_000
 
     timed("dropping every precinct", lambda: at_once(drop))
     assert eve.send(f"PRECINCT {CROWDED} {REGISTERED}") == "OK"
-    assert len(eve.listing(f"SHOW {CROWDED}")[1:]) == 2_000
+    assert len(eve.listing(f"SHOW {CROWDED}")[1:]) == 3_000
     assert eve.send(f"DROP {CROWDED}") == "OK"
 
     assert timed("OPEN", lambda: eve.send("OPEN ann bob")) == "OK"
     timed("adding them again", lambda: at_once(set_up))
-    assert Client(SOURCES[0]).send(f"REPORT {PLACES[-1]} ann=1 bob=2") == "OK 2 accepted"
+    assert Client(SOURCES[0]).send(f"REPORT {PLACES[-1]} ann=1 bob=2") == "OK 3 accepted"
 
 
 run(replay_and_drop)

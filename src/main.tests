@@ -1,7 +1,7 @@
 // These tests run the real main on a simulated network, disk and clock.
 import tasks
 import server/scenarios {
-  set_disk_fault, checkpoint, close, power_loss, send_sigterm, start, wait, write_bytes,
+  set_disk_fault, checkpoint, close, kill, power_loss, send_sigterm, start, wait, write_bytes,
 }
 import ./desk { Desk }
 
@@ -229,6 +229,40 @@ test "a dropped precinct's rejections and ids survive a power failure" {
   })
 }
 
+test "a call that rests on figures survives a crash" {
+  with_server(() => {
+    open_desk()
+    for command in ["PRECINCT north/1 1000", "PRECINCT south/1 300", "TRUST county"] {
+      expect send("eve", command) == "OK"
+    }
+
+    expect send("wire", "TRUST wire").starts_with("ERR denied ")
+    expect send("wire", "CAST north/1 600").starts_with("ERR untrusted ")
+    expect send("county", "REPORT north/1 ann=400 bob=140") == "OK 1 accepted"
+    expect send("county", "CAST north/1 550") == "OK 2 accepted"
+    expect send("county", "CAST south/1 160") == "OK 1 accepted"
+    before = read_desk()
+
+    if each(true, false) { kill() } else { power_loss() }
+    start([])
+    expect read_desk() == before
+    sign_in("ed")
+    expect send("ed", "TOTAL").lines() == [
+      "OK 1",
+      "* precincts=2 reporting=1 closed=0 disputed=0 counted=540 outstanding=170 ruled_out=590 "
+        + "at_stake=0 leader=ann lead=260 verdict=out_of_reach votes ann=400 bob=140",
+    ]
+    expect send("ed", "SOURCES").lines() == ["OK 2", "county rank=1 trusted", "wire rank=2"]
+    expect send("ed", "SHOW north/1").lines() == [
+      "OK 3",
+      "north/1 registered=1000 cast=550 counted=540 outstanding=10 dispute=none "
+        + "source=county report=1 status=accepted votes ann=400 bob=140",
+      "1 source=county rank=1 status=accepted votes ann=400 bob=140",
+      "2 source=county rank=1 status=accepted cast=550",
+    ]
+  })
+}
+
 // This runs many times, each with a different fault inside `simulate`.
 test "whatever fails, a confirmed report is kept, and a retry is counted once" {
   with_server(() => {
@@ -242,6 +276,23 @@ test "whatever fails, a confirmed report is kept, and a retry is counted once" {
     expect send("retry", "AUTH {token("county")}") == "OK source county"
     expect send("retry", "REPORT north/1 ann=60 bob=40") == "OK 2 accepted"
     expect read_votes() == "ann=60 bob=40"
+  })
+}
+
+test "whatever fails, a confirmed figure is kept, and a retry is filed once" {
+  with_server(() => {
+    open_desk()
+    expect send("eve", "TRUST county") == "OK"
+    expect send("county", "CAST north/1 300") == "OK 1 accepted"
+    reply = simulate(() => send("county", "CAST north/1 350"))
+
+    desk = read_desk()
+    expect desk.contains(" outstanding=350 ")
+      or (desk.contains(" outstanding=300 ") and not reply.starts_with("OK"))
+
+    expect send("retry", "AUTH {token("county")}") == "OK source county"
+    expect send("retry", "CAST north/1 350") == "OK 2 accepted"
+    expect read_desk().contains(" outstanding=350 ")
   })
 }
 
@@ -376,6 +427,38 @@ test "a count is held if the registration drops below it at the same moment" {
     )
     expect read_votes() == "ann=0 bob=0"
     expect send("eve", "DISPUTES").contains(" dispute=held ")
+  })
+}
+
+test "a count above a figure is disputed, whichever of the two arrives first" {
+  with_server(() => {
+    open_desk()
+    expect send("eve", "TRUST county") == "OK"
+    (county, wire) = simulate(
+      only: [],
+      () => tasks.all(
+        () => send("county", "CAST north/1 99"),
+        () => send("wire", "REPORT north/1 ann=60 bob=40"),
+      ),
+    )
+    expect [county, wire].sorted() == ["OK 1 accepted", "OK 2 accepted"]
+    expect send("eve", "DISPUTES").contains(" cast=99 counted=100 outstanding=400 dispute=cast ")
+  })
+}
+
+test "a figure that races an UNTRUST rules nothing out" {
+  with_server(() => {
+    open_desk()
+    expect send("eve", "TRUST county") == "OK"
+    (decision, report) = simulate(
+      only: [],
+      () => tasks.all(
+        () => send("eve", "UNTRUST county"),
+        () => send("county", "CAST north/1 300"),
+      ),
+    )
+    expect decision == "OK" and (report == "OK 1 accepted" or report.starts_with("ERR untrusted "))
+    expect send("eve", "TOTAL").contains(" outstanding=500 at_stake=0 ")
   })
 }
 

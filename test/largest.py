@@ -1,6 +1,7 @@
 #!/usr/bin/env python3
 """Runs the largest election through the built server: 50,000 precincts, 32 candidates and 1,000
-sources, all with the longest names. Then kills it, and checks that the totals come back.
+sources, all with the longest names. Then kills it, and checks that the totals come back. It does
+that again with a figure of the ballots cast in every precinct.
 
 The test runner sets PROGRAM and PORT.
 """
@@ -13,6 +14,7 @@ from concurrent.futures import ThreadPoolExecutor
 PORT = int(os.environ["PORT"])
 CLIENTS = 100
 REGISTERED = 100_000_000
+CAST = 99_000_000
 
 
 def name(prefix, number):
@@ -105,11 +107,31 @@ def crowd_one_precinct(share):
         assert reply.endswith(" held:over_registration"), reply
 
 
-def check_total(editor):
+def trust(share):
+    editor = Client("eve")
+    for source in SOURCES[share::CLIENTS]:
+        assert editor.send(f"TRUST {source}") == "OK"
+
+
+def cast(share):
+    source = Client(SOURCES[share])
+    for place in PLACES[share::CLIENTS]:
+        assert source.send(f"CAST {place} {CAST}").endswith(" accepted")
+
+
+def check_total(editor, ruled_out=0):
     [line] = timed("TOTAL", lambda: editor.listing("TOTAL"))
     sums = [sum(column) for column in zip(*map(counts_of, range(len(PLACES))))]
     assert line.endswith(f" votes {votes_text(sums)}"), line
-    assert f" outstanding={REGISTERED * len(PLACES) - sum(sums)} " in line, line
+    outstanding = REGISTERED * len(PLACES) - sum(sums) - ruled_out
+    following = f"ruled_out={ruled_out} " if ruled_out else "at_stake="
+    assert f" outstanding={outstanding} {following}" in line, line
+
+
+def restart(server):
+    server.kill()
+    server.wait()
+    return timed("restart", start_server)
 
 
 def run(afterward=lambda: None):
@@ -129,10 +151,15 @@ def run(afterward=lambda: None):
         for command, size in sizes.items():
             assert len(timed(command.split()[0], lambda: eve.listing(command))) == size, command
 
-        server.kill()
-        server.wait()
-        server = timed("restart", start_server)
+        server = restart(server)
         check_total(Client("eve"))
+
+        timed("trusting every source", lambda: at_once(trust))
+        timed("50,000 figures", lambda: at_once(cast))
+        server = restart(server)
+
+        # The crowded precinct is disputed, so it goes by its registration.
+        check_total(Client("eve"), ruled_out=(REGISTERED - CAST) * (len(PLACES) - 1))
         afterward()
         server.terminate()
         assert server.wait(20) == 0, "the server didn't stop cleanly"
