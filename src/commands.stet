@@ -44,12 +44,15 @@ pub fn run(edit state: State, command: Command) {
 
   // No command makes up a report or alters its votes. A report only starts to count, or becomes
   // final, if the editor asks for that by its id.
-  claim every place: Place {
-    every report in state.reports_kept(place) {
-      any was in (old state).reports_kept(place) {
-        was == Report { ..report, status: was.status } and may_become(was, report, command, place)
-      }
-    }
+  claim follows_from(state, old state, command) by {
+    // The whole search is too long for the prover.
+    prove if command is :open(_) { follows_from(state, old state, command) }
+    prove if command is :drop(_) { follows_from(state, old state, command) }
+    prove if command is :reopen(_) { follows_from(state, old state, command) }
+    prove if command is :reject(_, _) { follows_from(state, old state, command) }
+    prove if command is :set_precinct(_, _) { follows_from(state, old state, command) }
+    prove if command is :accept(_, _) { follows_from(state, old state, command) }
+    prove if command is :mark_final(_, _) { follows_from(state, old state, command) }
   }
 
   // No command makes a held or final report vanish, and others go only as `may_vanish` says.
@@ -76,6 +79,15 @@ pub fn run(edit state: State, command: Command) {
         reports_at(state, place).has(was)
       }
     }
+  }
+
+  // A decision about a figure leaves every count as it was.
+  claim if command is :accept(place, id) | :reject(place, id) | :mark_final(place, id) {
+    if (old state).precincts.row(place) is some(was) and was.has_figure(id) {
+      precincts.has_same_counts(reports_at(state, place), was.reports)
+    }
+  } by {
+    cases command
   }
 
   match command {
@@ -172,6 +184,19 @@ spec fn names_source(command: Command, source: Name) -> Bool {
   match command {
     :rank(named, _) | :unrank(named) => named == source
     else => false
+  }
+}
+
+// Whether each report was there before, and has only had its status changed as the command allows.
+spec fn follows_from(after: State, before: State, command: Command) -> Bool {
+  every place: Place {
+    every report in after.reports_kept(place) {
+      any was in before.reports_kept(place) {
+        (was.id, was.source, was.kind, was.counts)
+            == (report.id, report.source, report.kind, report.counts)
+          and may_become(was, report, command, place)
+      }
+    }
   }
 }
 

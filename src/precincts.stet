@@ -123,6 +123,7 @@ pub fn Precinct.file(
 
   // Figures and counts never replace or withdraw each other.
   claim every report in old @reports { report.kind == kind or @reports.has(report) }
+  claim if kind is :figure { has_same_counts(@reports, old @reports) }
 
   // A source can't free a report that's held, either by repeating it or by sending another.
   claim every report in @reports { report == result or (old @reports).has(report) }
@@ -260,6 +261,11 @@ fn Precinct.reason_to_hold_count(
 fn Precinct.reason_to_hold_figure(self, source: Name, cast: Votes) -> HoldReason? {
   claim result == @due_figure_hold(source, cast)
 
+  // No figure that could be true is accepted with its last digit missing.
+  claim every meant in 0..=@registered {
+    if cast == meant / 10 { result is not none }
+  }
+
   if cast > @registered { return :over_registration }
   if @final_report() is some(final) and cast > final.ballots() { return :after_final }
   if @own_report(source, :figure) is some(earlier) and cast < earlier.ballots() { return :decrease }
@@ -301,9 +307,32 @@ pub fn Precinct.replay(edit self, earlier: [Counts], latest: Report, ranking: Ra
   _ = @file(latest.source, latest.kind, latest.counts, ranking)
 }
 
+// Which count is chosen, and whether a new one is held, depend on neither the figures nor who's
+// trusted.
+pub proof fn figures_sway_no_count(
+  first: Precinct,
+  second: Precinct,
+  ranking: Ranking,
+  other_ranking: Ranking,
+  source: Name,
+  counts: Counts,
+) {
+  require first.registered == second.registered
+  require has_same_counts(first.reports, second.reports)
+  require every name: Name { ranking.rank_of(name) == other_ranking.rank_of(name) }
+
+  claim choice.choose(first.reports, ranking) == choice.choose(second.reports, other_ranking)
+  claim first.due_hold(source, :count, counts, ranking)
+    == second.due_hold(source, :count, counts, other_ranking)
+
+  ids_keep_rising(first.reports)
+  ids_keep_rising(second.reports)
+}
+
 // ## What editors do
 
 pub fn Precinct.accept(edit self, id: ReportId) {
+  claim if (old self).has_figure(id) { has_same_counts(@reports, old @reports) }
   claim if (old self).report_with(id) is some(report) and not is_countable(report) {
     succeeds == (old self).has_room_for(report)
       and if succeeds { @is_after_promoting(old self, report, :accepted) } else { self == old self }
@@ -322,12 +351,11 @@ pub fn Precinct.mark_final(edit self, id: ReportId) {
     succeeds == ((old self).report_with(id) is not none) and self == old self
   }
 
-  at = @position_of(id)
-  if @reports[at].kind is :figure { fail Rejection.no_votes }
-  if @reports[at].status is not :final { @make_stand(id, :final) }
+  if @reports[@position_of(id)].status is not :final { @make_stand(id, :final) }
 }
 
 pub fn Precinct.reject(edit self, id: ReportId) {
+  claim if (old self).has_figure(id) { has_same_counts(@reports, old @reports) }
   claim succeeds == ((old self).report_with(id) is not none)
   claim @registered == old @registered and @reports.size == (old @reports).size
   claim every at, was in old @reports {
@@ -359,6 +387,7 @@ pub fn Precinct.forget_reports(edit self) { @reports.clear() }
 // Puts a report in place of the one of its kind that stands for its source.
 fn Precinct.make_stand(edit self, id: ReportId, status: Status) {
   at = @position_of(id)
+  if status is :final and @reports[at].kind is :figure { fail Rejection.no_votes }
   if @reports[at].ballots() > @registered { fail Rejection.too_many }
   if @final_report() is not none { fail Rejection.final }
 
@@ -392,6 +421,12 @@ spec fn is_alike(report: Report, other: Report) -> Bool {
   report.source == other.source and report.kind == other.kind
 }
 
+// Whether the lists differ only in their figures.
+pub spec fn has_same_counts(reports: [Report], others: [Report]) -> Bool {
+  reports.all(report => report.kind is :figure or others.has(report))
+    and others.all(report => report.kind is :figure or reports.has(report))
+}
+
 // Whether the report was held for being above registration, or is held and is above it now.
 spec fn is_held_above(report: Report, registered: Int) -> Bool {
   report.status is :held(reason)
@@ -423,6 +458,10 @@ spec fn is_restated(report: Report, was: Report, status: Status) -> Bool {
 
 pub spec fn Precinct.report_with(self, id: ReportId) -> Report? {
   @reports.first_where(report => report.id == id)
+}
+
+pub spec fn Precinct.has_figure(self, id: ReportId) -> Bool {
+  @report_with(id) is some(report) and report.kind is :figure
 }
 
 // Whether an editor may make this report count.

@@ -67,6 +67,15 @@ pub fn Standing.new(precinct: Precinct, ranking: Ranking) -> Standing {
         and precinct.reports.any(report => is_above(report, result.ceiling, ranking)))
   }
 
+  // So a ceiling that's in force has room for every report with a say that hasn't been rejected.
+  claim if result.dispute is none and not result.is_closed() and result.ceiling is some(cast) {
+    every report in precinct.reports {
+      if has_a_say(report, ranking) and report.status is not :rejected {
+        report.counts.sum() <= cast
+      }
+    }
+  }
+
   // What's at stake isn't overstated.
   claim result.largest_held == 0 or any report in precinct.reports {
     waits(report, ranking) and report.counts.sum() == result.largest_held
@@ -74,7 +83,9 @@ pub fn Standing.new(precinct: Precinct, ranking: Ranking) -> Standing {
 
   chosen = choice.choose(precinct.reports, ranking)
   ceiling = find_ceiling(precinct.reports, ranking)
-  dispute = find_dispute(precinct.reports, chosen, ceiling, ranking)
+  var dispute = find_dispute(precinct.reports, chosen, ranking)
+  if dispute is none and is_ceiling_passed(precinct.reports, ceiling, ranking) { dispute = :cast }
+
   var largest_held = 0
   for at, report in precinct.reports {
     // The prover can find this for itself, but only by a long search.
@@ -108,21 +119,38 @@ fn find_ceiling(reports: [Report], ranking: Ranking) -> Size? {
   ceiling
 }
 
-fn find_dispute(reports: [Report], chosen: Report?, ceiling: Size?, ranking: Ranking) -> Dispute? {
+fn find_dispute(reports: [Report], chosen: Report?, ranking: Ranking) -> Dispute? {
+  claim (result is some(:held)) == reports.any(report => waits(report, ranking))
+  claim result is not some(:cast)
+  claim (result is not none)
+    == reports.any(report => { waits(report, ranking) or disputes(report, chosen, ranking) })
+
   var dispute: Dispute? = none
   for report in reports {
     if not is_heeded(report, ranking) { continue }
     if report.status is :held(_) { return :held }
-    if report.kind is :figure or not report.stands() { continue }
-    counted = chosen else continue
-    if contradicts(report, counted) {
+    if report.kind is :figure { continue }
+    if report.stands() and chosen is some(counted) and contradicts(report, counted) {
       dispute = :conflict
-    } else if counted.status is not :final and ceiling is some(cast) and report.ballots() > cast {
-      dispute = dispute else :cast
     }
   }
 
   dispute
+}
+
+// Whether a count has more ballots than a ceiling that no final report overrules.
+fn is_ceiling_passed(reports: [Report], ceiling: Size?, ranking: Ranking) -> Bool {
+  claim result
+    == (reports.all(report => report.status is not :final)
+      and reports.any(report => is_above(report, ceiling, ranking)))
+
+  cast = ceiling else return false
+  reports.all(report => report.status is not :final) and reports.any(report => {
+    report.kind is :count
+      and report.stands()
+      and report.ballots() > cast
+      and is_heeded(report, ranking)
+  })
 }
 
 fn contradicts(report: Report, chosen: Report) -> Bool {
@@ -166,10 +194,40 @@ pub fn Standing.at_stake(self) -> Int {
   if @dispute is none { 0 } else { 2 * @counted() + max(@largest_held - @registered, 0) }
 }
 
+// ## The harm that a figure must never do
+
+// Until a precinct is closed, the desk expects either every registered voter, or a trusted source's
+// accepted figure that no report with a say exceeds, unless an editor has rejected it.
+pub proof fn no_reported_ballot_is_ruled_out(precinct: Precinct, ranking: Ranking) {
+  claim if Standing(precinct, ranking) returns standing {
+    standing.is_closed()
+      or standing.counted() + standing.outstanding() == precinct.registered
+      or is_largest_figure(standing.counted() + standing.outstanding(), precinct.reports, ranking)
+  }
+}
+
+// Where nobody is trusted, there's no ceiling to show, to dispute or to rule anything out.
+pub proof fn nothing_is_ruled_out_without_trust(precinct: Precinct, ranking: Ranking) {
+  require precinct.reports.all(report => not ranking.trusts(report.source))
+
+  claim if Standing(precinct, ranking) returns standing {
+    standing.ceiling is none and standing.dispute is not some(:cast) and standing.ruled_out() == 0
+  }
+}
+
 // ## Terms for claims
 
+spec fn is_largest_figure(ballots: Int, reports: [Report], ranking: Ranking) -> Bool {
+  reports.any(report => is_good_figure(report, ranking) and report.counts.sum() == ballots)
+    and every report in reports {
+      if has_a_say(report, ranking) and report.status is not :rejected {
+        report.counts.sum() <= ballots
+      }
+    }
+}
+
 // Whether it's a ranked source's count, or a trusted source's figure.
-pub spec fn has_a_say(report: Report, ranking: Ranking) -> Bool {
+spec fn has_a_say(report: Report, ranking: Ranking) -> Bool {
   ranking.rank_of(report.source) is not none
     and (report.kind is :count or ranking.trusts(report.source))
 }

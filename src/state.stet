@@ -271,7 +271,10 @@ spec fn State.last_id(self, place: Place) -> Int {
 spec fn keeps_ids(before: State, after: State, place: Place) -> Bool {
   after.last_id(place) >= before.last_id(place) and every report in after.reports_kept(place) {
     before.last_id(place) < Int(report.id) <= after.last_id(place)
-      or any was in before.reports_kept(place) { was == Report { ..report, status: was.status } }
+      or any was in before.reports_kept(place) {
+        (was.id, was.source, was.kind, was.counts)
+          == (report.id, report.source, report.kind, report.counts)
+      }
   }
 }
 
