@@ -1,7 +1,7 @@
 # Notes
 
 ## Open questions about the spec
-None.
+- **Should a figure that has lost a digit other than its last be held too?** The ticket sets `low` at a tenth of registration, and that's what the desk does. It catches every lost last digit, but with 2,000 registered, a source's first figure of 1900 typed as 900 is accepted. It then rules out 1,000 ballots that were cast, until a count passes it or a larger figure arrives.
 
 ## Rules that must always hold
 1. Every total is the exact sum of one chosen report per precinct.
@@ -38,9 +38,9 @@ These follow from the design:
 - `FINAL` on a figure gets `ERR no_votes` ahead of `too_many` or `final`.
 - A precinct with a final report still shows its ceiling, but adds nothing to `ruled_out`.
 - Raising a registration doesn't hold an accepted figure that's now a tenth of it or less.
-- Data that was saved before there were figures opens with nobody trusted.
+- Data that was saved before there were figures opens with nobody trusted. A version from before then can't open data that this one has saved.
 - An editor's decision about a report that has been replaced gets `ERR gone`.
-- Accepting a report discards its source's earlier one, so rejecting it afterward doesn't bring that back.
+- Accepting a report discards its source's earlier one of that kind, so rejecting it afterward doesn't bring that back.
 - A rejected report is kept, so repeating it doesn't get it counted. An editor can still accept it.
 - Lowering a registration holds every accepted report that no longer fits, and raising it frees none. Lowering it below a final report gets `ERR final`, until the precinct is reopened.
 - While a precinct has a final report, no other can be accepted by an editor or made final. Rejecting the final report reopens the precinct.

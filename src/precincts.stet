@@ -35,7 +35,7 @@ pub type Precinct {
   }
 
   // Each source has at most one report of each kind that stands.
-  // allow(slow-guard): Only a few sources cover a precinct, and even 1,000 take just 2 ms.
+  // allow(slow-guard): Only a few sources cover a precinct, and even 1,000 take about 10 ms.
   claim every later in 0..@reports.size {
     if @reports[later].status is :accepted | :final {
       every earlier in 0..later {
