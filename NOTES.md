@@ -1,7 +1,8 @@
 # Notes
 
 ## Open questions about the spec
-- **Should a figure that has lost a digit other than its last be held too?** The ticket sets `low` at a tenth of registration, and that's what the desk does. It catches every lost last digit, but with 2,000 registered, a source's first figure of 1900 typed as 900 is accepted. It then rules out 1,000 ballots that were cast, until a count passes it or a larger figure arrives.
+- **Should a second source be able to confirm a count that only lowers its source's accepted one?** The ticket on confirming makes no exception for it, but rule 9 outranks that, so a count that gives nobody more votes than its source's accepted one is still held. The desk can't tell such a correction from the start of a replay. Say that the wire has sent 20/20, 60/30 and 150/35, and another source is still at 20/20. If the replayed 20/20 were accepted, it would replace 150/35, which would come back as a new count, and could be held as a `jump`. Even a small step back is open to that, since the count that returns is checked against whichever is chosen by then. The cost is that a source that corrects 520/830 to 520/380 still needs an editor's `ACCEPT`, even if another source agrees.
+- **Should two sources be able to confirm a count above registration?** The ticket makes no exception for that either, but SPEC.md and rule 2 outrank it, so both counts are held.
 
 ## Rules that must always hold
 1. Every total is the exact sum of one chosen report per precinct.
@@ -16,7 +17,9 @@
 10. An id never names two different reports at one place.
 11. In a precinct that isn't closed, `counted` plus `outstanding` is either its registration, or a trusted source's accepted figure that no ranked source's count and no trusted source's figure exceeds, rejected ones aside.
 12. No figure changes which count is chosen, or any candidate's total.
-13. A desk where nobody was ever trusted answers the old requests as it did before there were figures.
+13. A desk where nobody was ever trusted answers the old requests as it did before there were figures, except that it accepts confirmed counts.
+14. No source can confirm its own count, whatever it sends.
+15. A count that isn't confirmed is held or accepted just as README.md's table under "Holding" says.
 
 ## Other rules that a user would notice
 The owner has decided these:
@@ -29,10 +32,13 @@ The owner has decided these:
 - A source may learn about a precinct from the replies to its own reports there. The id counts everyone's reports, and the reason for a hold depends on the registration and the chosen report, so it could work those out by trial. Rule 6 allows that.
 - A source has no limit on its connections.
 - A server has one race, and each ballot has one vote.
+- `low` stays at a tenth of registration, since the desk can't tell a lost first digit from a poor turnout.
 - The thresholds for typos stay as README.md gives them, and its advice on a token that's typed as a name is enough.
 - The claim in src/main.stet that nothing else uses the store has three approved exceptions: answering a request, opening the store and its upkeep.
 
 These follow from the design:
+- Whether a count is confirmed depends on the other sources' counts in its precinct, so a source could work those out by trial too, even the held ones.
+- A count that's still `held:over_registration` after the registration was raised can confirm another source's count, which now fits.
 - `CAST` checks the source's rank, then its trust, then that the count is open, and then the place. `TRUST` may be repeated, and `UNTRUST` of a source with no rank gets `ERR untrusted`.
 - A figure from a source that's no longer trusted neither disputes its precinct nor sets its ceiling. It's still listed, editors can still rule on it, and it still gets `DROP` and `OPEN` refused.
 - `FINAL` on a figure gets `ERR no_votes` ahead of `too_many` or `final`.
