@@ -115,6 +115,14 @@ fn Sheet.usable(self, ranks: [Rank]) -> List<Entry> {
   })
 }
 
+fn Sheet.is_confirmed(self, source: Int, votes: [Int], ranks: [Rank]) -> Bool {
+  if votes.all(count => count == 0) or @entries.any(entry => entry.mark == :final) { return false }
+  own = @sent(source, is_figure: false).filter(entry => entry.mark == :accepted)
+  if own.any(entry => is_within(votes, entry.votes)) { return false }
+  others = @heard(ranks).filter(entry => entry.source != source and not entry.is_figure)
+  others.any(entry => entry.mark is :accepted | :held(_) and entry.votes == votes)
+}
+
 fn Sheet.mark_for(self, source: Int, votes: [Int], ranks: [Rank]) -> Mark {
   own = @sent(source, is_figure: false).filter(entry => entry.mark is :accepted | :final)
   known = own + copy @usable(ranks).first_items(1)
@@ -123,6 +131,7 @@ fn Sheet.mark_for(self, source: Int, votes: [Int], ranks: [Rank]) -> Mark {
     return :held("after_final")
   }
 
+  if @is_confirmed(source, votes, ranks) { return :accepted }
   if known.any(entry => seems_swapped(votes, entry.votes)) { return :held("swapped") }
   if own.any(entry => not is_within(entry.votes, votes)) { return :held("decrease") }
   if known.any(entry => seems_to_jump(votes, entry.votes)) { return :held("jump") }

@@ -144,11 +144,13 @@ pub fn Precinct.file(
     if report.status is :final { @reports.has(report) }
   }
 
-  // A new report gets an id that no other has ever had. It's accepted unless there's a reason to
-  // hold it, and it replaces just the reports that `is_replaced` says.
+  // A new report gets an id that no other has ever had. It's accepted if it's confirmed or there's
+  // no reason to hold it, and it replaces just the reports that `is_replaced` says.
   claim if not (old @reports).any(kept => says(kept, source, kind, counts)) {
     Int(result.id) > old @reports_filed
-      and if (old self).due_hold(source, kind, counts, ranking) is some(reason) {
+      and if (old self).is_due_confirmation(source, kind, counts, ranking) {
+        result.status is :accepted
+      } else if (old self).due_hold(source, kind, counts, ranking) is some(reason) {
         result.status == :held(reason)
       } else {
         result.status is :accepted
@@ -169,6 +171,7 @@ pub fn Precinct.file(
   }
 
   hold = match kind {
+    :count if @is_confirmed(source, counts, ranking) => none
     :count => @reason_to_hold_count(source, counts, ranking)
     :figure => @reason_to_hold_figure(source, counts[0])
   }
@@ -216,6 +219,28 @@ fn may_withdraw(report: Report, earlier: Report, registered: Registered) -> Bool
     and report.ballots() > 0
 }
 
+// Whether a second source's word clears a new count of being a typo.
+fn Precinct.is_confirmed(self, source: Name, counts: Counts, ranking: Ranking) -> Bool {
+  claim result == @is_due_confirmation(source, :count, counts, ranking)
+
+  // Every feed sends zeros, and only an editor settles a count above registration.
+  if not (0 < counts.sum() <= @registered) or @final_report() is not none { return false }
+
+  // This may be part of a replay. If it took the place of the source's latest count, that would
+  // come back as a new one, and could be held.
+  if @own_report(source, :count) is some(latest) and typos.could_follow(latest.counts, counts) {
+    return false
+  }
+
+  @reports.any(other => {
+    other.kind is :count
+      and other.counts == counts
+      and other.source != source
+      and other.status is :accepted | :held(_)
+      and ranking.rank_of(other.source) is not none
+  })
+}
+
 fn Precinct.reason_to_hold_count(
   self,
   source: Name,
@@ -224,7 +249,7 @@ fn Precinct.reason_to_hold_count(
 ) -> HoldReason? {
   claim result == @due_hold(source, :count, counts, ranking)
 
-  // A plain slip in retyping the source's own count, or the chosen one, is never counted.
+  // A plain slip in retyping the source's own count, or the chosen one, is always a reason.
   claim every known in @reports {
     if stands_for(known, source, :count) or choice.choose(@reports, ranking) == known {
       if typos.is_with_extra_digit(counts, known.counts)
@@ -524,6 +549,32 @@ spec fn Precinct.due_figure_hold(self, source: Name, cast: Int) -> HoldReason? {
   }
 
   if 10 * cast <= @registered { :low } else { none }
+}
+
+// What README.md says under "Confirming".
+spec fn Precinct.is_due_confirmation(
+  self,
+  source: Name,
+  kind: Kind,
+  counts: Counts,
+  ranking: Ranking,
+) -> Bool {
+  kind is :count
+    and @reports.any(known => vouches_for(known, source, counts, ranking))
+    and counts.sum() > 0
+    and counts.sum() <= @registered
+    and @reports.all(known => known.status is not :final)
+    and every known in @reports {
+      if stands_for(known, source, :count) { typos.has_more_for_someone(counts, known.counts) }
+    }
+}
+
+// Whether it's another ranked source's count, accepted or held, with the same votes.
+spec fn vouches_for(report: Report, source: Name, counts: Counts, ranking: Ranking) -> Bool {
+  report.source != source
+    and ranking.rank_of(report.source) is not none
+    and says(report, report.source, :count, counts)
+    and (report.status is :accepted or report.status is :held(_))
 }
 
 spec fn ids_rise(reports: [Report]) -> Bool {

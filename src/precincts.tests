@@ -234,6 +234,178 @@ test "the registration can go below a final report only once the precinct is reo
   expect desk.statuses() == "1 held:over_registration"
 }
 
+// ## Confirming
+
+// A desk where the county outranks the wire, and the wire outranks Rita.
+fn desk_with_three_ranks() -> Desk {
+  var desk = Desk.opened()
+  desk.run(["RANK rita 3"])
+  desk
+}
+
+// The same, once Rita's typo has got the wire's true count held.
+fn desk_defending_a_typo() -> Desk {
+  var desk = desk_with_three_ranks()
+  expect desk.report("rita", 100, 600) == "OK 1 accepted"
+  expect desk.report("wire", 600, 100) == "OK 2 held:swapped"
+  desk
+}
+
+test "a held count confirms another source's, and stays held" {
+  var desk = desk_defending_a_typo()
+  expect desk.report("county", 600, 100) == "OK 3 accepted"
+  expect desk.ask("SHOW north/1").lines() == [
+    "OK 4",
+    "north/1 registered=1000 counted=700 outstanding=300 dispute=held "
+      + "source=county report=3 status=accepted votes ann=600 bob=100",
+    "1 source=rita rank=3 status=accepted votes ann=100 bob=600",
+    "2 source=wire rank=2 status=held:swapped votes ann=600 bob=100",
+    "3 source=county rank=1 status=accepted votes ann=600 bob=100",
+  ]
+  expect desk.ask("TOTAL").contains(" at_stake=1400 leader=ann lead=500 verdict=disputed ")
+  expect desk.report("wire", 600, 100) == "OK 2 held:swapped"
+  desk.run(["ACCEPT north/1 2", "REJECT north/1 1"])
+  expect desk.line().contains(" dispute=none source=county report=3 ")
+}
+
+test "an accepted count confirms a correction, which replaces the typo" {
+  var desk = desk_with_three_ranks()
+  expect desk.report("wire", 520, 380) == "OK 1 accepted"
+  expect desk.report("county", 520, 38) == "OK 2 accepted"
+  expect desk.report("county", 520, 380) == "OK 3 accepted"
+  expect desk.statuses() == "1 accepted, 3 accepted"
+  expect desk.line().contains(" counted=900 outstanding=100 dispute=none source=county report=3 ")
+}
+
+test "only the very same votes confirm a count, which then withdraws its source's hold" {
+  var desk = desk_defending_a_typo()
+  expect desk.report("county", 600, 101) == "OK 3 held:swapped"
+  expect desk.report("county", 600, 100) == "OK 4 accepted"
+  expect desk.statuses() == "1 accepted, 2 held:swapped, 4 accepted"
+}
+
+test "the ranking decides whether a confirmed count is chosen" {
+  var desk = desk_with_three_ranks()
+  expect desk.report("county", 100, 600) == "OK 1 accepted"
+  expect desk.report("wire", 600, 100) == "OK 2 held:swapped"
+  expect desk.report("rita", 600, 100) == "OK 3 accepted"
+  expect desk.line()
+    .ends_with(" dispute=held source=county report=1 status=accepted votes ann=100 bob=600")
+}
+
+test "a rejected count confirms nothing" {
+  var desk = desk_defending_a_typo()
+  desk.run(["REJECT north/1 2"])
+  expect desk.report("county", 600, 100) == "OK 3 held:swapped"
+}
+
+test "a count that was withdrawn or replaced confirms nothing" {
+  var desk = desk_defending_a_typo()
+  if each(true, false) { desk.run(["ACCEPT north/1 2"]) }
+  _ = desk.report("wire", 610, 100)
+  desk.run(["RANK rita 1"])
+  expect desk.report("county", 600, 100) == "OK 4 held:swapped"
+}
+
+test "an unranked source confirms nothing, and ranking it again doesn't free the hold" {
+  var desk = desk_defending_a_typo()
+  desk.run(["UNRANK wire"])
+  expect desk.report("county", 600, 100) == "OK 3 held:swapped"
+  desk.run(["RANK wire 2"])
+  expect desk.report("county", 600, 100) == "OK 3 held:swapped"
+}
+
+test "a source can't confirm its own count, by repeating it or by coming back to it" {
+  var desk = desk_defending_a_typo()
+  expect desk.report("wire", 600, 100) == "OK 2 held:swapped"
+  expect desk.report("wire", 0, 0) == "OK 3 accepted"
+  expect desk.report("wire", 600, 100) == "OK 2 held:swapped"
+  expect desk.report("wire", 601, 100) == "OK 4 held:swapped"
+  expect desk.report("wire", 600, 100) == "OK 5 held:swapped"
+}
+
+test "nothing is confirmed in a precinct that has a final report" {
+  var desk = desk_with_three_ranks()
+  expect desk.report("rita", 100, 600) == "OK 1 accepted"
+  desk.run(["FINAL north/1 1"])
+  expect desk.report("wire", 600, 100) == "OK 2 held:after_final"
+  expect desk.report("county", 600, 100) == "OK 3 held:after_final"
+
+  // This one is within the final report.
+  expect desk.report("wire", 90, 10) == "OK 4 held:swapped"
+  expect desk.report("county", 90, 10) == "OK 5 held:swapped"
+}
+
+test "zeros are never confirmed" {
+  var desk = Desk.opened()
+  expect desk.report("wire", 0, 0) == "OK 1 accepted"
+  expect desk.report("county", 60, 40) == "OK 2 accepted"
+  expect desk.report("county", 0, 0) == "OK 3 held:decrease"
+}
+
+test "figures don't confirm each other" {
+  var desk = desk_with_three_ranks()
+  desk.run(["TRUST county", "TRUST wire"])
+  expect desk.cast("wire", 90) == "OK 1 held:low"
+  expect desk.cast("county", 90) == "OK 2 held:low"
+}
+
+test "a count above registration is held, however many sources send it" {
+  var desk = desk_with_three_ranks()
+  expect desk.report("rita", 100, 600) == "OK 1 accepted"
+  expect desk.report("wire", 900, 101) == "OK 2 held:over_registration"
+  expect desk.report("county", 900, 101) == "OK 3 held:over_registration"
+
+  // Once it fits, it's confirmed like any other.
+  desk.run(["PRECINCT north/1 1001"])
+  expect desk.report("rita", 900, 101) == "OK 4 accepted"
+  expect desk.statuses() == "2 held:over_registration, 3 held:over_registration, 4 accepted"
+}
+
+test "a count that falls for one candidate is confirmed if it rises for another" {
+  var desk = Desk.opened()
+  expect desk.report("county", 830, 100) == "OK 1 accepted"
+  expect desk.report("wire", 380, 101) == "OK 2 accepted"
+  expect desk.report("county", 380, 102) == "OK 3 held:decrease"
+  expect desk.report("county", 380, 101) == "OK 4 accepted"
+  expect desk.statuses() == "2 accepted, 4 accepted"
+}
+
+test "a source that's behind doesn't confirm a replayed count, so the replay leaves no dispute" {
+  var desk = desk_with_three_ranks()
+  _ = desk.report("rita", 20, 20)
+  for (ann, bob) in [(20, 20), (60, 30), (150, 35)] { _ = desk.report("wire", ann, bob) }
+
+  // Had the first been accepted, the second would be a jump.
+  expect desk.report("wire", 20, 20) == "OK 5 held:decrease"
+  expect desk.report("wire", 150, 35) == "OK 4 accepted"
+  expect desk.statuses() == "1 accepted, 4 accepted"
+  expect desk.ask("DISPUTES") == "OK 0"
+}
+
+test "a replay of one small step leaves no dispute, even if the choice changes meanwhile" {
+  var desk = desk_with_three_ranks()
+  _ = desk.report("rita", 590, 100)
+  for ann in [590, 600] { _ = desk.report("wire", ann, 100) }
+
+  expect desk.report("wire", 590, 100) == "OK 4 held:decrease"
+  expect desk.report("county", 100, 90) == "OK 5 accepted"
+  expect desk.report("wire", 600, 100) == "OK 3 accepted"
+  expect desk.ask("DISPUTES") == "OK 0"
+}
+
+test "two feeds that replay in step don't confirm each other" {
+  var desk = Desk.opened()
+  for _ in 0..2 {
+    for (ann, bob) in [(0, 0), (60, 40), (120, 90), (300, 200)] {
+      _ = desk.report("wire", ann, bob)
+      _ = desk.report("county", ann, bob)
+    }
+
+    expect desk.statuses() == "7 accepted, 8 accepted"
+  }
+}
+
 // ## Figures
 
 test "a figure is held if it's above registration, or a tenth of it or less" {
