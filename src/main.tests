@@ -16,7 +16,7 @@ fn with_server(scenario: fn()) {
       "--listen",
       "127.0.0.1:8090",
       "EDITOR_TOKENS=eve:{token("eve")},ed:{token("ed")}",
-      "SOURCE_TOKENS=county:{token("county")},wire:{token("wire")}",
+      "SOURCE_TOKENS=county:{token("county")},wire:{token("wire")},rita:{token("rita")}",
     ],
     scenario,
   )
@@ -41,6 +41,15 @@ fn open_desk() {
   for name in ["eve", "county", "wire"] { sign_in(name) }
 
   for request in opening { expect send("eve", request) == "OK" }
+}
+
+// The same, but with room for 1,000 voters, and with a typo from Rita as the first report.
+fn open_desk_with_typo() {
+  open_desk()
+  sign_in("rita")
+  for command in ["PRECINCT north/1 1000", "RANK rita 3"] { expect send("eve", command) == "OK" }
+
+  expect send("rita", "REPORT north/1 ann=100 bob=600") == "OK 1 accepted"
 }
 
 // Returns the votes in the election's total, as a second editor sees them.
@@ -263,6 +272,29 @@ test "a call that rests on figures survives a crash" {
   })
 }
 
+test "a count that a second source confirmed survives a crash" {
+  with_server(() => {
+    open_desk_with_typo()
+    expect send("wire", "REPORT north/1 ann=600 bob=100") == "OK 2 held:swapped"
+    expect send("county", "REPORT north/1 ann=600 bob=100") == "OK 3 accepted"
+
+    if each(true, false) { kill() } else { power_loss() }
+    start([])
+    sign_in("ed")
+    expect send("ed", "SHOW north/1").lines() == [
+      "OK 4",
+      "north/1 registered=1000 counted=700 outstanding=300 dispute=held "
+        + "source=county report=3 status=accepted votes ann=600 bob=100",
+      "1 source=rita rank=3 status=accepted votes ann=100 bob=600",
+      "2 source=wire rank=2 status=held:swapped votes ann=600 bob=100",
+      "3 source=county rank=1 status=accepted votes ann=600 bob=100",
+    ]
+    expect send("ed", "TOTAL").contains(" at_stake=1400 leader=ann lead=500 verdict=disputed ")
+    expect send("retry", "AUTH {token("wire")}") == "OK source wire"
+    expect send("retry", "REPORT north/1 ann=600 bob=100") == "OK 2 held:swapped"
+  })
+}
+
 // This runs many times, each with a different fault inside `simulate`.
 test "whatever fails, a confirmed report is kept, and a retry is counted once" {
   with_server(() => {
@@ -327,6 +359,37 @@ test "when two sources report at once, both are kept and only the better is coun
     )
     expect [county, wire].sorted() == ["OK 1 accepted", "OK 2 accepted"]
     expect read_votes() == "ann=30 bob=20"
+  })
+}
+
+test "when two sources send a suspect count at once, the first is held and confirms the second" {
+  with_server(() => {
+    open_desk_with_typo()
+    (county, wire) = simulate(
+      only: [],
+      () => tasks.all(
+        () => send("county", "REPORT north/1 ann=600 bob=100"),
+        () => send("wire", "REPORT north/1 ann=600 bob=100"),
+      ),
+    )
+    expect [county, wire].sorted() == ["OK 2 held:swapped", "OK 3 accepted"]
+    expect read_votes() == "ann=600 bob=100"
+  })
+}
+
+test "a source can't confirm its own count by sending it on two connections at once" {
+  with_server(() => {
+    open_desk_with_typo()
+    expect send("twin", "AUTH {token("wire")}") == "OK source wire"
+    (wire, twin) = simulate(
+      only: [],
+      () => tasks.all(
+        () => send("wire", "REPORT north/1 ann=600 bob=100"),
+        () => send("twin", "REPORT north/1 ann=600 bob=100"),
+      ),
+    )
+    expect wire == "OK 2 held:swapped" and twin == wire
+    expect read_votes() == "ann=100 bob=600"
   })
 }
 

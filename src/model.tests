@@ -16,6 +16,7 @@ type Step =
   | figure(precinct: Three, source: Three, tens: Tens)
   | close_figure(precinct: Three, source: Three, pick: Three, gap: Three)  // within 1 of a report
   | repeat(precinct: Three, pick: Three)
+  | echo(precinct: Three, source: Three, pick: Three)  // the numbers of anyone's report
   | replay(precinct: Three, source: Three, is_figure: Bool)
   | register(precinct: Three, tens: Tens)
   | rank(source: Three, rank: Three)  // A rank of 0 removes the source.
@@ -302,6 +303,10 @@ fn Model.take_step(edit self, edit desk: Desk, step: Step) {
       entry = copy @sheets[precinct].entries.reversed().get(pick) else return
       @report(edit desk, precinct, entry.source, entry.votes, entry.is_figure)
     }
+    :echo(precinct, source, pick) => {
+      entry = copy @sheets[precinct].entries.reversed().get(pick) else return
+      @report(edit desk, precinct, source, entry.votes, entry.is_figure)
+    }
     :replay(precinct, source, is_figure) => @replay(edit desk, precinct, source, is_figure)
     :register(precinct, tens) => {
       registered = 5 * @ballot_size * tens
@@ -487,11 +492,26 @@ test "every reply agrees with the model" (
   check_night(ballot_size, trusted, steps)
 }
 
+// Even on a long night, a source seldom sends another's held count. So here each round has a count
+// on one precinct, then any step, and then an echo of that precinct's latest report.
+test "every reply agrees with the model when sources often agree" (
+  ballot_size: BallotSize,
+  trusted: [Bool; 3],
+  rounds: [(Three, [Tens; 4], Step, Three); 12],
+) {
+  var steps = List<Step>()
+  for (first, tens, between, second) in rounds {
+    steps += [:report(0, first, tens), between, :echo(0, second, 0)]
+  }
+
+  check_night(ballot_size, trusted, steps)
+}
+
 // Generated lists tend to be short, and a precinct takes a while to gather reports.
 test "every reply agrees with the model on a long night" (
   ballot_size: BallotSize,
   trusted: [Bool; 3],
-  steps: [Step; 80],
+  steps: [Step; 86],
 ) {
   check_night(ballot_size, trusted, steps)
 }

@@ -1,7 +1,8 @@
 #!/usr/bin/env python3
 """Runs the largest election through the built server: 50,000 precincts, 32 candidates and 1,000
 sources, all with the longest names. Then kills it, and checks that the totals come back. It does
-that again with a figure of the ballots cast in every precinct.
+that again with a figure of the ballots cast in every precinct. Last, the sources confirm each other's
+count in one precinct.
 
 The test runner sets PROGRAM and PORT.
 """
@@ -119,6 +120,19 @@ def cast(share):
         assert source.send(f"CAST {place} {CAST}").endswith(" accepted")
 
 
+def confirm():
+    """Source 1 is left out, since it has the count that this one looks like a typo of."""
+    first, *middle, last = counts_of(1)
+    request = f"REPORT {PLACES[1]} {votes_text([last, *middle, first])}"
+    assert Client(SOURCES[0]).send(request).endswith(" held:swapped")
+
+    def agree(share):
+        for source in SOURCES[2:][share::CLIENTS]:
+            assert Client(source).send(request).endswith(" accepted")
+
+    at_once(agree)
+
+
 def check_total(editor, ruled_out=0):
     [line] = timed("TOTAL", lambda: editor.listing("TOTAL"))
     sums = [sum(column) for column in zip(*map(counts_of, range(len(PLACES))))]
@@ -160,6 +174,7 @@ def run(afterward=lambda: None):
 
         # The crowded precinct is disputed, so it goes by its registration.
         check_total(Client("eve"), ruled_out=(REGISTERED - CAST) * (len(PLACES) - 1))
+        timed("998 confirmed counts on one precinct", confirm)
         afterward()
         server.terminate()
         assert server.wait(20) == 0, "the server didn't stop cleanly"
