@@ -157,6 +157,15 @@ pub fn Precinct.file(
       }
   }
 
+  // No source can confirm its own count. With a reason to hold it, a report is only accepted on the
+  // word of another source, which no editor has thrown out.
+  claim if not (old @reports).has(result) and result.status is not :held(_) {
+    (old self).due_hold(source, kind, counts, ranking) is none
+      or (old @reports).any(
+        other => other.source != source and other.counts == counts and other.status is not :rejected
+      )
+  }
+
   claim if not (old @reports).has(result) {
     every report in old @reports {
       @reports.has(report) != is_replaced(report, result, @registered)
@@ -349,6 +358,8 @@ pub proof fn figures_sway_no_count(
   claim choice.choose(first.reports, ranking) == choice.choose(second.reports, other_ranking)
   claim first.due_hold(source, :count, counts, ranking)
     == second.due_hold(source, :count, counts, other_ranking)
+  claim first.is_due_confirmation(source, :count, counts, ranking)
+    == second.is_due_confirmation(source, :count, counts, other_ranking)
 
   ids_keep_rising(first.reports)
   ids_keep_rising(second.reports)
