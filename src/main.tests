@@ -213,6 +213,38 @@ test "a feed that replays its night leaves no dispute, even after a power failur
   })
 }
 
+test "a replay doesn't get a mended typo counted, even after a crash" {
+  with_server(() => {
+    open_desk()
+    for command in ["PRECINCT north/1 1400", "TRUST county"] { expect send("eve", command) == "OK" }
+
+    expect send("county", "REPORT north/1 ann=100 bob=50") == "OK 1 accepted"
+    expect send("county", "REPORT north/1 ann=520 bob=830") == "OK 2 held:swapped"
+    expect send("county", "REPORT north/1 ann=520 bob=380") == "OK 3 accepted"
+
+    if each(true, false) { kill() } else { power_loss() }
+    start([])
+    sign_in("ed")
+    expect send("retry", "AUTH {token("county")}") == "OK source county"
+    expect send("retry", "REPORT north/1 ann=100 bob=50") == "OK 4 held:resent"
+    expect send("retry", "REPORT north/1 ann=520 bob=830") == "OK 5 held:resent"
+    expect send("ed", "SHOW north/1").lines() == [
+      "OK 3",
+      "north/1 registered=1400 counted=900 outstanding=500 dispute=held "
+        + "source=county report=3 status=accepted votes ann=520 bob=380",
+      "3 source=county rank=1 status=accepted votes ann=520 bob=380",
+      "5 source=county rank=1 status=held:resent votes ann=520 bob=830",
+    ]
+
+    expect send("retry", "REPORT north/1 ann=520 bob=380") == "OK 3 accepted"
+    expect send("ed", "SHOW north/1").lines()[2..]
+      == ["3 source=county rank=1 status=accepted votes ann=520 bob=380"]
+    expect send("ed", "TOTAL").contains(
+      " disputed=0 counted=900 outstanding=500 at_stake=0 leader=ann lead=140 verdict=in_reach "
+    )
+  })
+}
+
 test "a dropped precinct's rejections and ids survive a power failure" {
   with_server(() => {
     open_desk()

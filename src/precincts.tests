@@ -532,3 +532,51 @@ test "a new figure leaves a held count waiting, and a new count a held figure" {
   desk.run(["REJECT north/1 5"])
   expect desk.line().contains(" cast=560 counted=550 outstanding=10 dispute=none ")
 }
+
+// ## Old reports
+
+// A desk that has only north/1, and trusts the county.
+fn desk_with_one_precinct() -> Desk {
+  var desk = Desk.opened()
+  desk.run(["TRUST county"])
+  desk
+}
+
+test "a late retry doesn't undo an editor's decision, even if another source agrees with it" {
+  var desk = desk_with_one_precinct()
+  expect desk.report("county", 100, 600) == "OK 1 accepted"
+  expect desk.report("wire", 100, 600) == "OK 2 accepted"
+  expect desk.report("county", 600, 100) == "OK 3 held:swapped"
+  desk.run(["ACCEPT north/1 3"])
+  expect desk.report("county", 100, 600) == "OK 4 held:resent"
+  expect desk.statuses() == "2 accepted, 3 accepted, 4 held:resent"
+  expect desk.line().contains(" dispute=held source=county report=3 ")
+}
+
+test "a resent count confirms nothing, and an editor can accept it" {
+  var desk = desk_with_one_precinct()
+  expect desk.report("county", 100, 600) == "OK 1 accepted"
+  expect desk.report("county", 600, 100) == "OK 2 held:swapped"
+  desk.run(["ACCEPT north/1 2"])
+  expect desk.report("county", 100, 600) == "OK 3 held:resent"
+  expect desk.report("wire", 100, 600) == "OK 4 held:swapped"
+  desk.run(["ACCEPT north/1 3"])
+  expect desk.statuses() == "3 accepted, 4 held:swapped"
+  expect desk.line().ends_with(" source=county report=3 status=accepted votes ann=100 bob=600")
+  expect desk.report("county", 100, 600) == "OK 3 accepted"
+}
+
+test "a replay doesn't bring back a figure that was mended" {
+  var desk = desk_with_one_precinct()
+  expect desk.cast("county", 550) == "OK 1 accepted"
+  expect desk.cast("county", 990) == "OK 2 accepted"
+  expect desk.cast("county", 560) == "OK 3 held:decrease"
+  desk.run(["ACCEPT north/1 3"])
+  expect desk.cast("county", 550) == "OK 4 held:resent"
+  expect desk.cast("county", 990) == "OK 5 held:resent"
+  expect desk.statuses() == "3 accepted, 5 held:resent"
+  expect desk.line().contains(" cast=560 counted=0 outstanding=1000 dispute=held ")
+  expect desk.cast("county", 560) == "OK 3 accepted"
+  expect desk.statuses() == "3 accepted"
+  expect desk.line().contains(" outstanding=560 dispute=none ")
+}
