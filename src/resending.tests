@@ -1,0 +1,74 @@
+// Runs random nights on one precinct, on which sources often send an old request again. There's no
+// model here, and no rule for holding: this only looks at SHOW, for harm that must never happen.
+import ./desk { Desk }
+import ./values { Name }
+
+type Source = Int where 0 <= it <= 2
+type Hundreds = Int where 0 <= it <= 6
+type Pick = Int where 0 <= it <= 7  // This counts back from the latest, and wraps around.
+
+type Step =
+  | count(source: Source, ann: Hundreds, bob: Hundreds)
+  | figure(source: Source, cast: Hundreds)
+  | decide(pick: Pick, decision: Decision)
+  | register(registered: Hundreds)
+  | reopen
+
+table Decision | command: Str {
+  accept       | "ACCEPT"
+  reject       | "REJECT"
+  final        | "FINAL"
+}
+
+const sources: List<Name> = ["county", "wire", "rita"]
+
+data Request { source: Name, line: Text }
+type Night { desk: Desk, sent: List<Request> = [] }
+
+fn Night.take_step(edit self, step: Step) {
+  match step {
+    :count(source, ann, bob) =>
+      @send(Request { source: sources[source], line: "REPORT north/1 ann={ann}00 bob={bob}00" })
+    :figure(source, cast) =>
+      @send(Request { source: sources[source], line: "CAST north/1 {200 * cast + 50}" })
+    :decide(pick, decision) => {
+      reports = @report_lines().reversed()
+      if reports.is_empty() { return }
+      _ = @desk.ask("{decision.command} north/1 {reports[pick % reports.size].cut(' ').0}")
+    }
+    :register(registered) => _ = @desk.ask("PRECINCT north/1 {500 + 200 * registered}")
+    :reopen => @desk.run(["REOPEN north/1"])
+  }
+}
+
+fn Night.send(edit self, request: Request) {
+  before = @counted()
+  expect @desk.ask(request.line, request.source).starts_with("OK ")
+  if @sent.has(request) { expect @counted() == before } else { @sent.push(request) }
+}
+
+fn Night.resend(edit self, pick: Pick) {
+  if not @sent.is_empty() { @send(@sent.reversed()[pick % @sent.size]) }
+}
+
+fn Night.report_lines(edit self) -> List<Text> {
+  @desk.ask("SHOW north/1").lines()[2..].map(line => copy line)
+}
+
+// Returns the ceiling and each candidate's total.
+fn Night.counted(edit self) -> List<Text> {
+  words = @desk.line().words().list()
+  words.filter(word => word.cut('=').0 is "cast" | "ann" | "bob").map(word => copy word)
+}
+
+test "sending an old report again never changes a candidate's total or the ceiling" (
+  rounds: [(Step, Step, Pick); 20],
+) {
+  var night = Night { desk: Desk.opened() }
+  night.desk.run(["TRUST county", "TRUST wire", "TRUST rita"])
+  for (first, second, pick) in rounds {
+    night.take_step(first)
+    night.take_step(second)
+    night.resend(pick)
+  }
+}
