@@ -17,14 +17,15 @@
 10. An id never names two different reports at one place.
 11. In a precinct that isn't closed, `counted` plus `outstanding` is either its registration, or a trusted source's accepted figure that no ranked source's count and no trusted source's figure exceeds, rejected ones aside.
 12. No figure changes which count is chosen, or any candidate's total.
-13. A desk where nobody was ever trusted answers the old requests as it did before there were figures, except that it accepts confirmed counts.
+13. A desk where nobody was ever trusted answers the old requests as it did before there were figures, except that it accepts confirmed counts and holds resent ones.
 14. No source can confirm its own count, whatever it sends.
 15. A count that isn't confirmed is held or accepted just as README.md's table under "Holding" says.
+16. Sending again any report that the desk remembers never changes a candidate's total or a ceiling.
 
 ## Other rules that a user would notice
 The owner has decided these:
 - Every registered voter who isn't counted yet is outstanding, until a trusted source's figure of the ballots cast puts a ceiling on an undisputed precinct, or an editor marks a report final. No source can close a precinct.
-- A `swapped`, `jump` or other hold that a lowered registration has put above registration keeps its status, but is treated as `over_registration` for as long as it's above it.
+- A `swapped`, `resent` or other hold that a lowered registration has put above registration keeps its status, but is treated as `over_registration` for as long as it's above it.
 - A source may replace one count above registration with a smaller one that's still above it, though `at_stake` then falls.
 - An editor can't accept a count above registration without raising the registration first, so that the most that could remain is always known.
 - A better rank beats a fuller count, unless the better source has counted nothing. Sources that should race each other can share a rank.
@@ -37,6 +38,8 @@ The owner has decided these:
 - The claim in src/main.stet that nothing else uses the store has three approved exceptions: answering a request, opening the store and its upkeep.
 
 These follow from the design:
+- Zeros withdraw nothing even as a repeat, so a `held:resent` count outlasts a repeat of accepted zeros.
+- A resent count that was held as `over_registration` keeps that status if the registration is raised, and can then confirm another source's.
 - Whether a count is confirmed depends on the other sources' counts in its precinct, so a source could work those out by trial too, even the held ones.
 - A count that's still `held:over_registration` after the registration was raised can confirm another source's count, which now fits.
 - `CAST` checks the source's rank, then its trust, then that the count is open, and then the place. `TRUST` may be repeated, and `UNTRUST` of a source with no rank gets `ERR untrusted`.
@@ -44,7 +47,7 @@ These follow from the design:
 - `FINAL` on a figure gets `ERR no_votes` ahead of `too_many` or `final`.
 - A precinct with a final report still shows its ceiling, but adds nothing to `ruled_out`.
 - Raising a registration doesn't hold an accepted figure that's now a tenth of it or less.
-- Data that was saved before there were figures opens with nobody trusted. A version from before then can't open data that this one has saved.
+- Data that was saved before there were figures opens with nobody trusted. A version that doesn't hold resent reports can't open data that this one has saved.
 - An editor's decision about a report that has been replaced gets `ERR gone`.
 - Accepting a report discards its source's earlier one of that kind, so rejecting it afterward doesn't bring that back.
 - A rejected report is kept, so repeating it doesn't get it counted. An editor can still accept it.
@@ -52,7 +55,7 @@ These follow from the design:
 - While a precinct has a final report, no other can be accepted by an editor or made final. Rejecting the final report reopens the precinct.
 - `FINAL` doesn't settle the precinct's other reports. Any that are held, or have more votes, keep it disputed until they're rejected.
 - A total can fall, as when a better-ranked source is behind a worse one. Verdicts aren't saved, so a new precinct, a correction, a higher figure, `UNTRUST` or a new dispute can withdraw `out_of_reach`.
-- `OPEN` can change the candidates only while no listed precinct has a report. That forgets the dropped precincts' rejected reports, even if the candidates are changed back, but their ids are never used again. Precincts can still be added after it.
+- `OPEN` can change the candidates only while no listed precinct has a report. That forgets the dropped precincts' reports, whether rejected, replaced or withdrawn, even if the candidates are changed back, but their ids are never used again. Precincts can still be added after it.
 - A dropped precinct is `missing`, is in no total or listing, and doesn't count towards the 50,000. One that was dropped by a version that didn't keep them has lost its rejections and ids for good, and such a version can't open data that this one has saved.
 - A count or a figure of more than 12 digits is refused as malformed, and isn't held.
 - A region's verdict is about the lead within that region. Each page of a listing is from one moment, but two pages may not be.

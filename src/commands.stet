@@ -2,9 +2,9 @@
 // is refused, so none has to undo its earlier edits.
 import ./precincts { Precinct }
 import ./protocol { Command }
-import ./reports { Report, Submission }
+import ./reports { Kind, Report, Submission }
 import ./state { State }
-import ./values { Name, Place }
+import ./values { Counts, Name, Place }
 
 pub fn run(edit state: State, command: Command) {
   // It does what it says.
@@ -125,6 +125,13 @@ pub fn hides_other_precincts(
   spec is_alike = first.candidates == second.candidates
     and identical(first.ranking, second.ranking)
     and identical(first.precincts.row(place), second.precincts.row(place))
+    and every kind: Kind {
+      every counts: Counts {
+        first.history.has(place, source, kind, counts)
+          == second.history.has(place, source, kind, counts)
+      }
+    }
+
   first_reply = report(edit first, source, place, submission) catch reason { reason.name }
   second_reply = report(edit second, source, place, submission) catch reason { reason.name }
   proof_only(not is_alike or first_reply == second_reply)

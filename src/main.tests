@@ -191,8 +191,8 @@ test "a feed that replays its night leaves no dispute, even after a power failur
       ("ann=120 bob=90", "OK 2 accepted"),
       ("ann=300 bob=200", "OK 3 accepted"),
       ("ann=0 bob=0", "OK 4 held:decrease"),
-      ("ann=60 bob=40", "OK 5 held:decrease"),
-      ("ann=120 bob=90", "OK 6 held:decrease"),
+      ("ann=60 bob=40", "OK 5 held:resent"),
+      ("ann=120 bob=90", "OK 6 held:resent"),
       ("ann=300 bob=200", "OK 3 accepted"),
     ] {
       expect send("wire", "REPORT north/1 {votes}") == reply
@@ -207,7 +207,7 @@ test "a feed that replays its night leaves no dispute, even after a power failur
 
     expect send("ed", "FINAL north/1 3") == "OK"
     expect send("retry", "AUTH {token("wire")}") == "OK source wire"
-    expect send("retry", "REPORT north/1 ann=120 bob=90") == "OK 7 held:decrease"
+    expect send("retry", "REPORT north/1 ann=120 bob=90") == "OK 7 held:resent"
     expect send("retry", "REPORT north/1 ann=300 bob=200") == "OK 3 final"
     expect send("ed", "TOTAL").contains(" closed=1 disputed=0 ")
   })

@@ -43,7 +43,9 @@ type Mark = accepted | held(Text) | rejected | final | replaced
 // A figure's `votes` is just its number of ballots.
 data Entry { id: Int, source: Int, is_figure: Bool, votes: List<Int>, mark: Mark }
 data Rank { number: Int, is_trusted: Bool }
-data Sheet { registered: Int, entries: List<Entry> = [] }
+
+// `forgotten` is how many entries there were when the candidates last changed.
+data Sheet { registered: Int, entries: List<Entry> = [], forgotten: Int = 0 }
 data Model { ballot_size: Int, sheets: List<Sheet>, ranks: List<Rank> }
 
 // ## Typos
@@ -97,7 +99,7 @@ fn Sheet.replace(edit self, source: Int, is_figure: Bool, is_replaced: fn(Entry)
 }
 
 fn Sheet.sent(self, source: Int, is_figure: Bool) -> List<Entry> {
-  @entries.filter(entry => entry.source == source and entry.is_figure == is_figure)
+  @entries[@forgotten..].filter(entry => entry.source == source and entry.is_figure == is_figure)
 }
 
 fn Sheet.heard(self, ranks: [Rank]) -> List<Entry> {
@@ -121,7 +123,9 @@ fn Sheet.is_confirmed(self, source: Int, votes: [Int], ranks: [Rank]) -> Bool {
   own = @sent(source, is_figure: false).filter(entry => entry.mark == :accepted)
   if own.any(entry => is_within(votes, entry.votes)) { return false }
   others = @heard(ranks).filter(entry => entry.source != source and not entry.is_figure)
-  others.any(entry => entry.mark is :accepted | :held(_) and entry.votes == votes)
+  others.any(entry => {
+    entry.mark is :accepted | :held(_) and entry.mark != :held("resent") and entry.votes == votes
+  })
 }
 
 fn Sheet.mark_for(self, source: Int, votes: [Int], ranks: [Rank]) -> Mark {
@@ -158,26 +162,30 @@ fn Sheet.report(edit self, source: Int, is_figure: Bool, votes: List<Int>, ranks
   if ranks[source].number == 0 { return "ERR unranked" }
   if is_figure and not ranks[source].is_trusted { return "ERR untrusted" }
   sent = @sent(source, is_figure)
+  registered = @registered
   repeated = sent.first_where(entry => entry.mark != :replaced and entry.votes == votes)
   if repeated is some(entry) {
     if entry.mark is :accepted | :final {
       @replace(source, is_figure, earlier => {
         earlier.mark is :held(reason)
           and reason != "over_registration"
-          and is_within(earlier.votes, votes)
+          and earlier.votes.sum() <= registered
+          and votes.any(count => count > 0)
+          and (reason == "resent" or is_within(earlier.votes, votes))
       })
     }
 
     return "OK {entry.id} {entry.mark.text()}"
   }
 
-  mark = if is_figure {
+  mark: Mark = if votes.sum() <= registered and sent.any(entry => entry.votes == votes) {
+    :held("resent")
+  } else if is_figure {
     @mark_for_figure(source, votes[0])
   } else {
     @mark_for(source, votes, ranks)
   }
 
-  registered = @registered
   @replace(source, is_figure, earlier => match earlier.mark {
     :held(reason) if reason == "over_registration" or earlier.votes.sum() > registered =>
       votes.sum() > registered
@@ -358,6 +366,8 @@ fn Model.change_ballot(edit self, edit desk: Desk, dropped: Int) {
   desk.run(["OPEN {names[..@ballot_size].join(" ")}"])
   if not is_free { return }
   for edit entry in @sheets[dropped].entries { entry.mark = :replaced }
+
+  @sheets[dropped].forgotten = @sheets[dropped].entries.size
 }
 
 // Sends a source's earlier counts or figures again, up to the one that stands. Whatever the model

@@ -86,11 +86,13 @@ pub fn Precinct.set_registered(edit self, registered: Registered) {
 // ## What sources do
 
 // Takes a source's cumulative counts or its figure, and returns the report that has them.
+// They're resent if the source had them in a report here that was replaced or withdrawn.
 pub fn Precinct.file(
   edit self,
   source: Name,
   kind: Kind,
   counts: Counts,
+  is_resent: Bool,
   ranking: Ranking,
 ) -> Report {
   require kind is :count or counts.size == 1
@@ -144,11 +146,14 @@ pub fn Precinct.file(
     if report.status is :final { @reports.has(report) }
   }
 
-  // A new report gets an id that no other has ever had. It's accepted if it's confirmed or there's
-  // no reason to hold it, and it replaces just the reports that `is_replaced` says.
+  // A new report gets an id that no other has ever had. Unless it's resent, it's accepted if it's
+  // confirmed or there's no reason to hold it. It replaces just the reports that `is_replaced`
+  // says.
   claim if not (old @reports).any(kept => says(kept, source, kind, counts)) {
     Int(result.id) > old @reports_filed
-      and if (old self).is_due_confirmation(source, kind, counts, ranking) {
+      and if is_resent and counts.sum() <= @registered {
+        result.status is :held(:resent)
+      } else if (old self).is_due_confirmation(source, kind, counts, ranking) {
         result.status is :accepted
       } else if (old self).due_hold(source, kind, counts, ranking) is some(reason) {
         result.status == :held(reason)
@@ -179,7 +184,8 @@ pub fn Precinct.file(
     return repeat
   }
 
-  hold = match kind {
+  hold: HoldReason? = match kind {
+    _ if is_resent and counts.sum() <= @registered => :resent
     :count if @is_confirmed(source, counts, ranking) => none
     :count => @reason_to_hold_count(source, counts, ranking)
     :figure => @reason_to_hold_figure(source, counts[0])
@@ -197,11 +203,13 @@ pub fn Precinct.file(
 }
 
 // A source that's back at the count that stands has finished any replay of its earlier ones. But
-// that repeat may only be a late retry, so a hold that gives someone more votes stays.
+// that repeat may only be a late retry, so a hold that gives someone more votes stays, unless it's
+// known to be old.
 fn Precinct.withdraw_replayed(edit self, repeat: Report) {
   proof ids_keep_rising(@reports)
   @reports.retain(kept => {
-    not (may_withdraw(repeat, kept, @registered) and typos.could_follow(repeat.counts, kept.counts))
+    not (may_withdraw(repeat, kept, @registered)
+      and (kept.status is :held(:resent) or typos.could_follow(repeat.counts, kept.counts)))
   })
 
   prove ids_rise(@reports)
@@ -246,6 +254,7 @@ fn Precinct.is_confirmed(self, source: Name, counts: Counts, ranking: Ranking) -
       and other.counts == counts
       and other.source != source
       and other.status is :accepted | :held(_)
+      and other.status is not :held(:resent)
       and ranking.rank_of(other.source) is not none
   })
 }
@@ -309,10 +318,11 @@ fn Precinct.reason_to_hold_figure(self, source: Name, cast: Votes) -> HoldReason
 
 // Nothing calls this. It's a proof that a source can replay its earlier counts or figures, ending
 // with the one that stands, and leave no new dispute: no report is added or altered, and only holds
-// are removed.
-pub fn Precinct.replay(edit self, earlier: [Counts], latest: Report, ranking: Ranking) {
+// are removed. Each of `earlier` says whether it's resent, since the desk may not remember them
+// all.
+pub fn Precinct.replay(edit self, earlier: [(Counts, Bool)], latest: Report, ranking: Ranking) {
   require @reports.has(latest) and latest.stands()
-  require every counts in earlier {
+  require every (counts, _) in earlier {
     counts.size == latest.counts.size and typos.could_follow(latest.counts, counts)
   }
 
@@ -324,7 +334,7 @@ pub fn Precinct.replay(edit self, earlier: [Counts], latest: Report, ranking: Ra
   claim every report in @reports { (old @reports).has(report) }
   claim every was in old @reports { was.status is :held(_) or @reports.has(was) }
 
-  for counts in earlier {
+  for (counts, is_resent) in earlier {
     invariant every was in old @reports { was.status is :held(_) or @reports.has(was) }
     invariant every report in @reports {
       (old @reports).has(report)
@@ -335,10 +345,10 @@ pub fn Precinct.replay(edit self, earlier: [Counts], latest: Report, ranking: Ra
     prove counts.sum() <= latest.counts.sum()
     prove counts == latest.counts or typos.has_more_for_someone(latest.counts, counts)
     prove counts == latest.counts or latest.counts.sum() > 0
-    _ = @file(latest.source, latest.kind, counts, ranking)
+    _ = @file(latest.source, latest.kind, counts, is_resent, ranking)
   }
 
-  _ = @file(latest.source, latest.kind, latest.counts, ranking)
+  _ = @file(latest.source, latest.kind, latest.counts, is_resent: false, ranking)
 }
 
 // Which count is chosen, and whether a new one is held, depend on neither the figures nor who's
@@ -484,7 +494,8 @@ spec fn is_withdrawn(was: Report, repeated: Report, registered: Int) -> Bool {
     and is_alike(was, repeated)
     and was.status is :held(_)
     and not is_held_above(was, registered)
-    and not typos.has_more_for_someone(was.counts, repeated.counts)
+    and (was.status is :held(:resent)
+      or not typos.has_more_for_someone(was.counts, repeated.counts))
 }
 
 // Whether `report` is `was` with this status.
@@ -517,7 +528,7 @@ spec fn Precinct.is_after_promoting(self, was: Precinct, promoted: Report, statu
     })
 }
 
-// README.md's tables of reasons to hold a report, in their order.
+// README.md's tables of reasons to hold a report that isn't resent, in their order.
 spec fn Precinct.due_hold(
   self,
   source: Name,
@@ -580,12 +591,13 @@ spec fn Precinct.is_due_confirmation(
     }
 }
 
-// Whether it's another ranked source's count, accepted or held, with the same votes.
+// Whether it's another ranked source's count, accepted or held but not as resent, with the same
+// votes.
 spec fn vouches_for(report: Report, source: Name, counts: Counts, ranking: Ranking) -> Bool {
   report.source != source
     and ranking.rank_of(report.source) is not none
     and says(report, report.source, :count, counts)
-    and (report.status is :accepted or report.status is :held(_))
+    and (report.status is :accepted or (report.status is :held(reason) and reason is not :resent))
 }
 
 spec fn ids_rise(reports: [Report]) -> Bool {

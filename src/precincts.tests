@@ -321,7 +321,7 @@ test "a source can't confirm its own count, by repeating it or by coming back to
   expect desk.report("wire", 0, 0) == "OK 3 accepted"
   expect desk.report("wire", 600, 100) == "OK 2 held:swapped"
   expect desk.report("wire", 601, 100) == "OK 4 held:swapped"
-  expect desk.report("wire", 600, 100) == "OK 5 held:swapped"
+  expect desk.report("wire", 600, 100) == "OK 5 held:resent"
 }
 
 test "nothing is confirmed in a precinct that has a final report" {
@@ -377,7 +377,7 @@ test "a source that's behind doesn't confirm a replayed count, so the replay lea
   for (ann, bob) in [(20, 20), (60, 30), (150, 35)] { _ = desk.report("wire", ann, bob) }
 
   // Had the first been accepted, the second would be a jump.
-  expect desk.report("wire", 20, 20) == "OK 5 held:decrease"
+  expect desk.report("wire", 20, 20) == "OK 5 held:resent"
   expect desk.report("wire", 150, 35) == "OK 4 accepted"
   expect desk.statuses() == "1 accepted, 4 accepted"
   expect desk.ask("DISPUTES") == "OK 0"
@@ -388,9 +388,18 @@ test "a replay of one small step leaves no dispute, even if the choice changes m
   _ = desk.report("rita", 590, 100)
   for ann in [590, 600] { _ = desk.report("wire", ann, 100) }
 
-  expect desk.report("wire", 590, 100) == "OK 4 held:decrease"
+  expect desk.report("wire", 590, 100) == "OK 4 held:resent"
   expect desk.report("county", 100, 90) == "OK 5 accepted"
   expect desk.report("wire", 600, 100) == "OK 3 accepted"
+  expect desk.ask("DISPUTES") == "OK 0"
+}
+
+test "a count that only lowers its source's isn't confirmed, even if the desk never got it" {
+  var desk = desk_with_three_ranks()
+  _ = desk.report("rita", 20, 20)
+  expect desk.report("wire", 150, 90) == "OK 2 accepted"
+  expect desk.report("wire", 20, 20) == "OK 3 held:decrease"
+  expect desk.report("wire", 150, 90) == "OK 2 accepted"
   expect desk.ask("DISPUTES") == "OK 0"
 }
 
@@ -480,7 +489,7 @@ test "a source can withdraw a figure that's low or has fallen, and an editor can
   expect desk.cast("county", 550) == "OK 2 accepted"
   expect desk.line().contains(" outstanding=550 dispute=none ")
 
-  expect desk.cast("county", 500) == "OK 4 held:decrease"
+  expect desk.cast("county", 500) == "OK 4 held:resent"
   desk.run(["ACCEPT north/1 4"])
   expect desk.statuses() == "4 accepted"
   expect desk.line().contains(" cast=500 counted=0 outstanding=500 ")
@@ -579,4 +588,51 @@ test "a replay doesn't bring back a figure that was mended" {
   expect desk.cast("county", 560) == "OK 3 accepted"
   expect desk.statuses() == "3 accepted"
   expect desk.line().contains(" outstanding=560 dispute=none ")
+}
+
+test "a resent count is held as above registration first, and for no other reason" {
+  var desk = Desk.opened()
+  _ = desk.report("county", 600, 500)
+  _ = desk.report("county", 700, 600)
+  _ = desk.report("county", 60, 40)
+  desk.run(["FINAL north/1 3"])
+  expect desk.report("county", 90, 40) == "OK 4 held:after_final"
+  expect desk.report("county", 600, 500) == "OK 5 held:over_registration"
+  expect desk.statuses() == "3 final, 5 held:over_registration"
+  expect desk.report("county", 90, 40) == "OK 6 held:resent"
+}
+
+test "a resent count is an ordinary hold, which can be repeated, withdrawn or rejected" {
+  var desk = Desk.opened()
+  _ = desk.report("county", 60, 40)
+  _ = desk.report("county", 90, 60)
+  for _ in 0..2 { expect desk.report("county", 60, 40) == "OK 3 held:resent" }
+
+  expect desk.report("county", 120, 80) == "OK 4 accepted"
+  expect desk.statuses() == "4 accepted"
+  expect desk.report("county", 60, 40) == "OK 5 held:resent"
+  desk.run(["REJECT north/1 5"])
+  expect desk.report("county", 60, 40) == "OK 5 rejected"
+}
+
+test "zeros don't withdraw a resent count, whether they're resent or repeated" {
+  var desk = Desk.opened()
+  for ann in [0, 60, 90] { _ = desk.report("county", ann, 0) }
+
+  expect desk.report("county", 60, 0) == "OK 4 held:resent"
+  expect desk.report("county", 0, 0) == "OK 5 held:resent"
+  desk.run(["ACCEPT north/1 5"])
+  expect desk.report("county", 0, 0) == "OK 5 accepted"
+  expect desk.statuses() == "4 held:resent, 5 accepted"
+}
+
+test "a resent count can't be withdrawn while a lowered registration is below it" {
+  var desk = Desk.opened()
+  for (ann, bob) in [(60, 40), (600, 40), (61, 40)] { _ = desk.report("county", ann, bob) }
+
+  expect desk.report("county", 600, 40) == "OK 4 held:resent"
+  desk.run(["PRECINCT north/1 639"])
+  expect desk.report("county", 60, 40) == "OK 5 held:resent"
+  expect desk.report("county", 61, 40) == "OK 3 accepted"
+  expect desk.statuses() == "3 accepted, 4 held:resent"
 }

@@ -19,6 +19,7 @@ pub type HoldReason =
   | jump               // One count seems to have an extra digit.
   | after_final        // It has votes or ballots that the final report lacks.
   | low                // It's a figure that seems to have lost a digit.
+  | resent             // Its source sent it before, and it was replaced or withdrawn.
 
 pub type Status =
   | accepted          // It can be chosen, or if it's a figure, be the ceiling.

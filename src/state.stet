@@ -1,6 +1,7 @@
 // The stored data, and the rules that every change to it has to follow.
 import server/saved_state
 import server/store
+import ./history { History }
 import ./precincts { Precinct }
 import ./ranks { Ranking }
 import ./rejection { Rejection }
@@ -18,6 +19,7 @@ pub type State {
   pub readonly candidates: List<Name> = [],  // This is empty until the count is opened.
   pub readonly precincts: store.Table<Place, Precinct> = store.Table(max_rows: max_precincts),
   pub ranking: Ranking = Ranking(),
+  pub readonly history: History = History(),
   dropped: store.Table<Place, Dropped> = store.Table(),
 
   // This goes up whenever the candidates change. That forgets every dropped precinct's reports at
@@ -107,6 +109,7 @@ pub fn State.open(edit self, candidates: [Name]) {
   if @has_reports() { fail Rejection.in_use }
   @candidates = copy candidates
   @ballot += 1
+  @history.forget()
 }
 
 fn State.has_reports(self) -> Bool {
@@ -127,9 +130,20 @@ pub fn State.precinct(self, place: Place) -> Precinct {
   @precincts.get(place) else fail Rejection.missing
 }
 
-// This uses `update`, since the proofs of the rules can't follow a row from `get_to_edit`.
 pub fn State.edit_precinct(edit self, place: Place, change: fn(edit Precinct) fails Rejection) {
-  if not @precincts.update(place, precinct => change(edit precinct)) { fail Rejection.missing }
+  var precinct = @precinct(place)
+  change(edit precinct)
+  @put_precinct(place, precinct)
+}
+
+// Saves a change to a listed precinct, and remembers the reports that it has lost.
+fn State.put_precinct(edit self, place: Place, take precinct: Precinct) {
+  kept = Set.of(precinct.reports.map(report => Int(report.id)))
+  for report in @precinct(place).reports {
+    if not kept.has(Int(report.id)) { @history.add(place, report) }
+  }
+
+  @precincts.put(place, precinct)
 }
 
 pub fn State.file(edit self, source: Name, place: Place, submission: Submission) -> Report {
@@ -164,7 +178,14 @@ pub fn State.file(edit self, source: Name, place: Place, submission: Submission)
   claim if succeeds {
     (old @precincts).row(place) is some(was)
       and @precincts.row(place) is some(now)
-      and after_filing(was, source, result.kind, result.counts, @ranking) == (now, result)
+      and after_filing(
+        was,
+        source,
+        result.kind,
+        result.counts,
+        (old @history).has(place, source, result.kind, result.counts),
+        @ranking,
+      ) == (now, result)
   }
 
   if @ranking.rank_of(source) is none { fail Rejection.unranked }
@@ -176,8 +197,9 @@ pub fn State.file(edit self, source: Name, place: Place, submission: Submission)
   }
 
   var precinct = @precinct(place)
-  report = precinct.file(source, kind, counts, @ranking)
-  @precincts.put(place, precinct)
+  is_resent = @history.has(place, source, kind, counts)
+  report = precinct.file(source, kind, counts, is_resent, @ranking)
+  @put_precinct(place, precinct)
   report
 }
 
@@ -246,9 +268,10 @@ fn after_filing(
   source: Name,
   kind: Kind,
   counts: Counts,
+  is_resent: Bool,
   ranking: Ranking,
 ) -> (Precinct, Report) {
-  report = precinct.file(source, kind, counts, ranking)
+  report = precinct.file(source, kind, counts, is_resent, ranking)
   (precinct, report)
 }
 

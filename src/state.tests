@@ -22,7 +22,7 @@ test "the candidates can't change under a report" {
 test "a report can't leave out a candidate" {
   expect not is_allowed(state => {
     state.edit_precinct(("north", "1"), precinct => {
-      _ = precinct.file("wire", :count, [900], Ranking())
+      _ = precinct.file("wire", :count, [900], is_resent: false, Ranking())
     })
   })
 }

@@ -70,7 +70,13 @@ test "the largest election has a total and a verdict, whatever its precincts hav
   var ranking = Ranking(), precinct = Precinct(registered)
   ranking.set("wire", 1)
   for count in votes {
-    _ = precinct.file("wire", :count, List.filled(candidate_count, count), ranking)
+    _ = precinct.file(
+      "wire",
+      :count,
+      List.filled(candidate_count, count),
+      is_resent: false,
+      ranking,
+    )
   }
 
   standing = Standing(precinct, ranking)
