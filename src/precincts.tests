@@ -636,3 +636,18 @@ test "a resent count can't be withdrawn while a lowered registration is below it
   expect desk.report("county", 61, 40) == "OK 3 accepted"
   expect desk.statuses() == "3 accepted, 4 held:resent"
 }
+
+test "a replay doesn't withdraw a newer hold" {
+  var desk = desk_with_one_precinct()
+  expect desk.report("county", 100, 20) == "OK 1 accepted"
+  expect desk.report("county", 300, 100) == "OK 2 accepted"
+  desk.run(["FINAL north/1 2"])
+  expect desk.report("county", 300, 650) == "OK 3 held:after_final"
+  expect desk.report("county", 100, 20) == "OK 4 held:resent"
+  expect desk.report("county", 300, 100) == "OK 2 final"
+  expect desk.statuses() == "2 final, 3 held:after_final"
+  expect desk.ask("TOTAL").contains(
+    " closed=0 disputed=1 counted=400 outstanding=600 at_stake=800 leader=ann lead=200 "
+      + "verdict=in_reach "
+  )
+}
