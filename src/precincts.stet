@@ -118,6 +118,11 @@ pub fn Precinct.file(
     }
   }
 
+  // An old report is no correction. Within registration, it can only take the place of another.
+  claim if is_resent and counts.sum() <= @registered and not (old @reports).has(result) {
+    every report in old @reports { report.status is :held(:resent) or @reports.has(report) }
+  }
+
   // A source can't alter another's reports, or undo a rejection.
   claim every report in old @reports {
     if report.source != source or report.status is :rejected { @reports.has(report) }

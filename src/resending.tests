@@ -42,9 +42,17 @@ fn Night.take_step(edit self, step: Step) {
 }
 
 fn Night.send(edit self, request: Request) {
-  before = @counted()
-  expect @desk.ask(request.line, request.source).starts_with("OK ")
-  if @sent.has(request) { expect @counted() == before } else { @sent.push(request) }
+  counted = @counted()
+  listed = @report_lines()
+  reply = @desk.ask(request.line, request.source)
+  ["OK", id, status] = reply.words().list() else panic("{request.line} got {reply}")
+  if not @sent.has(request) { return @sent.push(request) }
+
+  expect @counted() == counted
+  if status == "held:over_registration" or listed.any(line => line.starts_with("{id} ")) { return }
+  for line in listed {
+    expect line.contains("held:resent") or @report_lines().has(line)
+  }
 }
 
 fn Night.resend(edit self, pick: Pick) {
@@ -61,7 +69,7 @@ fn Night.counted(edit self) -> List<Text> {
   words.filter(word => word.cut('=').0 is "cast" | "ann" | "bob").map(word => copy word)
 }
 
-test "sending an old report again never changes a candidate's total or the ceiling" (
+test "sending an old report again changes no total or ceiling, and withdraws no newer hold" (
   rounds: [(Step, Step, Pick); 20],
 ) {
   var night = Night { desk: Desk.opened() }
