@@ -21,6 +21,7 @@
 14. No source can confirm its own count, whatever it sends.
 15. A count that isn't confirmed is held or accepted just as README.md's table under "Holding" says.
 16. Sending again any report that the desk remembers never changes a candidate's total or a ceiling.
+17. A resent report within registration withdraws no hold but a `held:resent` one.
 
 ## Other rules that a user would notice
 The owner has decided these:

@@ -189,6 +189,7 @@ fn Sheet.report(edit self, source: Int, is_figure: Bool, votes: List<Int>, ranks
   @replace(source, is_figure, earlier => match earlier.mark {
     :held(reason) if reason == "over_registration" or earlier.votes.sum() > registered =>
       votes.sum() > registered
+    :held(reason) if mark == :held("resent") and reason != "resent" => false
     :held(_) => votes.any(count => count > 0)
     :accepted => mark == :accepted
     :rejected | :final | :replaced => false

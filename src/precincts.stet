@@ -232,13 +232,14 @@ fn replaces(report: Report, earlier: Report, registered: Registered) -> Bool {
 }
 
 // A source may take back a likely typo, but only an editor settles a count above registration. A
-// feed sends zeros whenever it restarts, so those aren't a correction.
+// feed sends zeros whenever it restarts, so those aren't a correction, and nor is an old report.
 fn may_withdraw(report: Report, earlier: Report, registered: Registered) -> Bool {
   earlier.is_from(report.source, report.kind)
     and earlier.status is :held(reason)
     and reason is not :over_registration
     and earlier.ballots() <= registered
     and report.ballots() > 0
+    and (report.status is not :held(:resent) or reason is :resent)
 }
 
 // Whether a second source's word clears a new count of being a typo.
@@ -488,6 +489,7 @@ spec fn is_held_above(report: Report, registered: Int) -> Bool {
 spec fn is_replaced(was: Report, filed: Report, registered: Int) -> Bool {
   if not is_alike(was, filed) { return false }
   if is_held_above(was, registered) { return filed.status == :held(:over_registration) }
+  if filed.status is :held(:resent) and was.status is not :held(:resent) { return false }
   if was.status is :held(_) { return filed.counts.sum() > 0 }
   was.status is :accepted and filed.status is :accepted
 }
