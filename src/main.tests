@@ -445,6 +445,29 @@ test "an editor who races a source never finalizes a report that they haven't se
   })
 }
 
+test "an editor who races a source never erases its newer count" {
+  with_server(() => {
+    open_desk()
+    expect send("county", "REPORT north/1 ann=600 bob=500") == "OK 1 held:over_registration"
+    expect send("eve", "PRECINCT north/1 2000") == "OK"
+    (decision, report) = simulate(
+      only: [],
+      () => tasks.all(
+        () => send("eve", "FINAL north/1 1"),
+        () => send("county", "REPORT north/1 ann=700 bob=1000"),
+      ),
+    )
+    if decision == "OK" {
+      expect report == "OK 2 held:after_final" and read_votes() == "ann=600 bob=500"
+    } else {
+      expect decision.starts_with("ERR stale ")
+      expect report == "OK 2 accepted" and read_votes() == "ann=700 bob=1000"
+    }
+
+    expect send("eve", "TOTAL").contains(" closed=0 disputed=1 ")
+  })
+}
+
 test "when two editors finalize different reports at once, just one succeeds" {
   with_server(() => {
     open_desk()

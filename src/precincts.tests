@@ -651,3 +651,44 @@ test "a replay doesn't withdraw a newer hold" {
       + "verdict=in_reach "
   )
 }
+
+test "a decision on an older count doesn't erase a newer one, until that's rejected" {
+  var desk = desk_with_one_precinct()
+  expect desk.report("county", 600, 500) == "OK 1 held:over_registration"
+  desk.run(["PRECINCT north/1 2000"])
+  expect desk.report("county", 700, 1_000) == "OK 2 accepted"
+  for decision in ["FINAL", "ACCEPT"] { expect desk.ask("{decision} north/1 1") == "ERR stale" }
+
+  expect desk.statuses() == "1 held:over_registration, 2 accepted"
+  expect desk.line().contains(" dispute=held source=county report=2 ")
+  desk.run(["REJECT north/1 2", "FINAL north/1 1"])
+  expect desk.ask("TOTAL").contains(" closed=1 disputed=0 counted=1100 outstanding=0 ")
+}
+
+test "accepting an older figure doesn't erase a newer one, whether it's held or rejected" {
+  var desk = desk_with_one_precinct()
+  expect desk.cast("county", 1_100) == "OK 1 held:over_registration"
+  desk.run(["PRECINCT north/1 2000"])
+  expect desk.cast("county", 1_900) == "OK 2 accepted"
+  expect desk.report("county", 600, 400) == "OK 3 accepted"
+  expect desk.ask("ACCEPT north/1 1") == "ERR stale"
+  desk.run(["REJECT north/1 1"])
+  expect desk.ask("ACCEPT north/1 1") == "ERR stale"
+  expect desk.ask("TOTAL")
+    .contains(" outstanding=900 ruled_out=100 at_stake=0 leader=ann lead=200 verdict=in_reach ")
+}
+
+test "a decision is only refused as stale if there's no other reason" {
+  var desk = desk_with_one_precinct()
+  _ = desk.cast("county", 1_100)
+  _ = desk.report("county", 600, 500)
+  _ = desk.cast("county", 900)
+  _ = desk.report("county", 500, 400)
+  expect desk.ask("FINAL north/1 1") == "ERR no_votes"
+  decision = each("ACCEPT north/1 1", "ACCEPT north/1 2", "FINAL north/1 2")
+  expect desk.ask(decision) == "ERR too_many"
+  desk.run(["PRECINCT north/1 2000", "FINAL north/1 4"])
+  expect desk.ask(decision) == "ERR final"
+  desk.run(["REOPEN north/1"])
+  expect desk.ask(decision) == "ERR stale"
+}
