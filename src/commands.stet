@@ -63,6 +63,15 @@ pub fn run(edit state: State, command: Command) {
     }
   }
 
+  // A decision leaves alone every report that came after the one that the editor named.
+  claim if command is :accept(place, id) | :reject(place, id) | :mark_final(place, id) {
+    every was in reports_at(old state, place) {
+      Int(was.id) <= Int(id) or reports_at(state, place).has(was)
+    }
+  } by {
+    cases command
+  }
+
   // Only a change of candidates forgets a rejection.
   claim every place: Place {
     every was in (old state).reports_kept(place) {
