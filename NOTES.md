@@ -17,11 +17,12 @@
 10. An id never names two different reports at one place.
 11. In a precinct that isn't closed, `counted` plus `outstanding` is either its registration, or a trusted source's accepted figure that no ranked source's count and no trusted source's figure exceeds, rejected ones aside.
 12. No figure changes which count is chosen, or any candidate's total.
-13. A desk where nobody was ever trusted answers the old requests as it did before there were figures, except that it accepts confirmed counts and holds resent ones.
+13. A desk where nobody was ever trusted answers the old requests as it did before there were figures, except that it accepts confirmed counts, holds resent ones and refuses stale decisions.
 14. No source can confirm its own count, whatever it sends.
 15. A count that isn't confirmed is held or accepted just as README.md's table under "Holding" says.
 16. Sending again any report that the desk remembers never changes a candidate's total or a ceiling.
 17. A resent report within registration withdraws no hold but a `held:resent` one.
+18. No `ACCEPT` or `FINAL` discards a report with a later id than the one that it names.
 
 ## Other rules that a user would notice
 The owner has decided these:
@@ -50,6 +51,7 @@ These follow from the design:
 - Raising a registration doesn't hold an accepted figure that's now a tenth of it or less.
 - Data that was saved before there were figures opens with nobody trusted. A version that doesn't hold resent reports can't open data that this one has saved.
 - An editor's decision about a report that has been replaced gets `ERR gone`.
+- `ERR stale` goes by ids alone. A resent report has a new id, so an editor who accepts it or makes it final does discard its source's accepted one.
 - Accepting a report discards its source's earlier one of that kind, so rejecting it afterward doesn't bring that back.
 - A rejected report is kept, so repeating it doesn't get it counted. An editor can still accept it.
 - Lowering a registration holds every accepted report that no longer fits, and raising it frees none. Lowering it below a final report gets `ERR final`, until the precinct is reopened.

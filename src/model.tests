@@ -212,6 +212,8 @@ fn Sheet.decide(edit self, at: Int, decision: Decision) -> Text {
   if entry.mark == :final or (entry.mark == :accepted and decision == :accept) { return "OK" }
   if entry.votes.sum() > @registered { return "ERR too_many" }
   if @entries.any(other => other.mark == :final) { return "ERR final" }
+  own = @sent(entry.source, entry.is_figure)
+  if own.any(other => other.mark == :accepted and other.id > entry.id) { return "ERR stale" }
   @replace(entry.source, entry.is_figure, earlier => earlier.mark == :accepted)
   @entries[at].mark = if decision == :final { :final } else { :accepted }
   "OK"

@@ -436,16 +436,18 @@ pub fn Precinct.reopen(edit self) {
 // Their ids stay used.
 pub fn Precinct.forget_reports(edit self) { @reports.clear() }
 
-// Puts a report in place of the one of its kind that stands for its source.
+// Puts a report in place of the one of its kind that stands for its source, unless that's later.
 fn Precinct.make_stand(edit self, id: ReportId, status: Status) {
   at = @position_of(id)
   if status is :final and @reports[at].kind is :figure { fail Rejection.no_votes }
   if @reports[at].ballots() > @registered { fail Rejection.too_many }
   if @final_report() is not none { fail Rejection.final }
 
-  proof ids_keep_rising(@reports)
   source = @reports[at].source
   kind = @reports[at].kind
+  if @own_report(source, kind) is some(own) and Int(own.id) > Int(id) { fail Rejection.stale }
+
+  proof ids_keep_rising(@reports)
   @reports[at].status = status
   prove ids_rise(@reports)
   @reports.retain(kept => kept.id == id or not (kept.is_from(source, kind) and kept.stands()))
@@ -520,7 +522,11 @@ pub spec fn Precinct.has_figure(self, id: ReportId) -> Bool {
 
 // Whether an editor may make this report count.
 pub spec fn Precinct.has_room_for(self, report: Report) -> Bool {
-  report.counts.sum() <= @registered and @reports.all(other => other.status is not :final)
+  report.counts.sum() <= @registered
+    and @reports.all(other => other.status is not :final)
+    and every other in @reports {
+      if stands_for(other, report.source, report.kind) { Int(other.id) <= Int(report.id) }
+    }
 }
 
 // Whether this is `was` with one report given a new status, in place of the one of its kind that

@@ -70,8 +70,9 @@ test "a count that was held by a slip in the registration waits for an editor" {
   expect desk.report("county", 180, 520) == "OK 2 accepted"
   expect desk.statuses() == "1 held:over_registration, 2 accepted"
   expect desk.ask("DISPUTES").starts_with("OK 1\nnorth/1 ")
-  desk.run(["ACCEPT north/1 1"])
-  expect desk.statuses() == "1 accepted"
+  expect desk.ask("ACCEPT north/1 1") == "ERR stale"
+  desk.run(["REJECT north/1 2", "ACCEPT north/1 1"])
+  expect desk.statuses() == "1 accepted, 2 rejected"
   expect desk.field("SHOW north/1", "dispute") == "none"
 }
 
@@ -189,8 +190,9 @@ test "a rejected report gives way to the next source, and stays rejected until a
   expect desk.chosen() == "wire"
   expect desk.report("county", 61, 40) == "OK 3 accepted"
   expect desk.report("county", 160, 40) == "OK 2 rejected"
-  desk.run(["ACCEPT north/1 2"])
-  expect desk.statuses() == "1 accepted, 2 accepted"
+  expect desk.ask("ACCEPT north/1 2") == "ERR stale"
+  desk.run(["REJECT north/1 3", "ACCEPT north/1 2"])
+  expect desk.statuses() == "1 accepted, 2 accepted, 3 rejected"
 }
 
 test "a final report overrules the ranking until the precinct is reopened" {

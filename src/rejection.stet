@@ -18,5 +18,6 @@ pub table Rejection | explanation: Str {
   too_many          | "that's above registration, which has to be raised first"
   no_votes          | "that's a figure of the ballots cast, so it has no votes to count"
   final             | "the precinct has a final report, so REOPEN it first"
+  stale             | "that would discard a later report from its source, so REJECT that first"
   full              | "the desk has no room for another"
 }
