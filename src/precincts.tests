@@ -694,3 +694,29 @@ test "a decision is only refused as stale if there's no other reason" {
   desk.run(["REOPEN north/1"])
   expect desk.ask(decision) == "ERR stale"
 }
+
+test "raising the registration holds a figure that has become low, until an editor accepts it" {
+  var desk = desk_with_one_precinct()
+  desk.run(["PRECINCT north/1 200"])
+  expect desk.cast("county", 190) == "OK 1 accepted"
+  expect desk.report("county", 120, 60) == "OK 2 accepted"
+  desk.run(["PRECINCT north/1 1899"])
+  expect desk.line().contains(" cast=190 counted=180 outstanding=10 dispute=none ")
+
+  desk.run(["PRECINCT north/1 1900"])
+  expect desk.statuses() == "1 held:low, 2 accepted"
+  expect desk.ask("TOTAL").contains(
+    " disputed=1 counted=180 outstanding=1720 at_stake=360 leader=ann lead=60 verdict=in_reach "
+  )
+
+  desk.run(["ACCEPT north/1 1", "PRECINCT north/1 2000"])
+  expect desk.line().contains(" cast=190 counted=180 outstanding=10 dispute=none ")
+}
+
+test "a raised registration holds a low figure even if it's untrusted, or there's a final report" {
+  var desk = desk_with_one_precinct()
+  _ = desk.cast("county", 190)
+  _ = desk.report("county", 120, 60)
+  desk.run(["UNTRUST county", "FINAL north/1 2", "PRECINCT north/1 1900", "PRECINCT north/1 1000"])
+  expect desk.statuses() == "1 held:low, 2 final"
+}
