@@ -26,6 +26,16 @@ pub type Precinct {
   // A figure is never final.
   claim every report in @reports { report.kind is :count or report.status is not :final }
 
+  // No change leaves a figure in force at a tenth of registration or less, unless it was that low
+  // already, and so needed an editor's word.
+  claim every method {
+    every report in @reports {
+      if report.kind is :figure and report.status is :accepted {
+        10 * report.counts.sum() > @registered or 10 * report.counts.sum() <= old @registered
+      }
+    }
+  }
+
   // At most one report is final.
   // allow(slow-guard): The inner loop only runs for a final report.
   claim every later in 0..@reports.size {
