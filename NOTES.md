@@ -48,7 +48,7 @@ These follow from the design:
 - A figure from a source that's no longer trusted neither disputes its precinct nor sets its ceiling. It's still listed, editors can still rule on it, and it still gets `DROP` and `OPEN` refused.
 - `FINAL` on a figure gets `ERR no_votes` ahead of `too_many` or `final`.
 - A precinct with a final report still shows its ceiling, but adds nothing to `ruled_out`.
-- Raising a registration doesn't hold an accepted figure that's now a tenth of it or less.
+- Raising a registration holds a figure that it makes low even if its source isn't trusted, an editor had accepted it or there's a final report. Lowering it again doesn't free that figure.
 - Data that was saved before there were figures opens with nobody trusted. A version that doesn't hold resent reports can't open data that this one has saved.
 - An editor's decision about a report that has been replaced gets `ERR gone`.
 - `ERR stale` goes by ids alone. A resent report has a new id, so an editor who accepts it or makes it final does discard its source's accepted one.

@@ -229,7 +229,8 @@ spec fn may_become(was: Report, now: Report, command: Command, place: Place) -> 
     :rejected => command == :reject(place, was.id)
     :held(_) => was.status is :accepted
       and command is :set_precinct(_, registered)
-      and was.counts.sum() > registered
+      and (was.counts.sum() > registered
+        or (was.kind is :figure and 10 * was.counts.sum() <= registered))
   }
 }
 

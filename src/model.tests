@@ -225,8 +225,13 @@ fn Sheet.register(edit self, registered: Int) -> Text {
     return "ERR final"
   }
 
+  was = @registered
   @registered = registered
   for edit entry in @entries {
+    if entry.mark == :accepted and entry.is_figure and was < 10 * entry.votes[0] <= registered {
+      entry.mark = :held("low")
+    }
+
     if entry.mark == :accepted and entry.votes.sum() > registered {
       entry.mark = :held("over_registration")
     }

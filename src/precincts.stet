@@ -69,8 +69,9 @@ fn Precinct.own_report(self, source: Name, kind: Kind) -> read Report? {
   @reports.first_where(report => report.is_from(source, kind) and report.stands())
 }
 
-// A report that's above the new registration is held. One that now fits still waits for an editor.
-// A final report can't be held, since it would then be its source's to replace.
+// A report that's above the new registration is held, and so is a figure that it makes low. One
+// that now fits still waits for an editor. A final report can't be held, since it would then be its
+// source's to replace.
 pub fn Precinct.set_registered(edit self, registered: Registered) {
   claim fails == (old @reports).any(was => was.status is :final and was.counts.sum() > registered)
   claim @registered == if succeeds { registered } else { old @registered }
@@ -78,6 +79,11 @@ pub fn Precinct.set_registered(edit self, registered: Registered) {
   claim every at, was in old @reports {
     if succeeds and is_countable(was) and was.counts.sum() > registered {
       is_restated(@reports[at], was, :held(:over_registration))
+    } else if succeeds
+        and was.kind is :figure
+        and was.status is :accepted
+        and old @registered < 10 * was.counts.sum() <= registered {
+      is_restated(@reports[at], was, :held(:low))
     } else {
       @reports[at] == was
     }
@@ -87,6 +93,11 @@ pub fn Precinct.set_registered(edit self, registered: Registered) {
   for edit report in @reports {
     if report.stands() and report.ballots() > registered {
       report.status = :held(:over_registration)
+    } else if report.stands()
+        and report.kind is :figure
+        and typos.looks_low(report.ballots(), registered)
+        and not typos.looks_low(report.ballots(), @registered) {
+      report.status = :held(:low)
     }
   }
 
