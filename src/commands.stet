@@ -136,8 +136,8 @@ pub fn hides_other_precincts(
     and identical(first.precincts.row(place), second.precincts.row(place))
     and every kind: Kind {
       every counts: Counts {
-        first.history.has(place, source, kind, counts)
-          == second.history.has(place, source, kind, counts)
+        first.history.remembers(place, source, kind, counts)
+          == second.history.remembers(place, source, kind, counts)
       }
     }
 

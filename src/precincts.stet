@@ -139,6 +139,11 @@ pub fn Precinct.file(
     }
   }
 
+  // Nothing that the source has sent before changes which reports stand.
+  claim if is_resent or (old @reports).any(kept => says(kept, source, kind, counts)) {
+    has_same_standing(@reports, old @reports)
+  }
+
   // An old report is no correction. Within registration, it can only take the place of another.
   claim if is_resent and counts.sum() <= @registered and not (old @reports).has(result) {
     every report in old @reports { report.status is :held(:resent) or @reports.has(report) }
@@ -402,6 +407,15 @@ pub proof fn figures_sway_no_count(
   ids_keep_rising(second.reports)
 }
 
+pub proof fn only_what_stands_is_chosen(first: Precinct, second: Precinct, ranking: Ranking) {
+  require has_same_standing(first.reports, second.reports)
+
+  claim choice.choose(first.reports, ranking) == choice.choose(second.reports, ranking)
+
+  ids_keep_rising(first.reports)
+  ids_keep_rising(second.reports)
+}
+
 // ## What editors do
 
 pub fn Precinct.accept(edit self, id: ReportId) {
@@ -500,6 +514,12 @@ spec fn is_alike(report: Report, other: Report) -> Bool {
 pub spec fn has_same_counts(reports: [Report], others: [Report]) -> Bool {
   reports.all(report => report.kind is :figure or others.has(report))
     and others.all(report => report.kind is :figure or reports.has(report))
+}
+
+// Whether the lists differ only in reports that are held or rejected.
+pub spec fn has_same_standing(reports: [Report], others: [Report]) -> Bool {
+  reports.all(report => not is_countable(report) or others.has(report))
+    and others.all(report => not is_countable(report) or reports.has(report))
 }
 
 // Whether the report was held for being above registration, or is held and is above it now.

@@ -63,6 +63,10 @@ pub State is saved_state.Stored {
       proved require if before.has_whole_reports() { after.has_whole_reports() and is_complete }
       proved require every place: Place { keeps_ids(before, after, place) }
 
+      proved require if after.candidates == before.candidates {
+        every place: Place { keeps_history(before, after, place) }
+      }
+
       // No report outlasts its candidates, even in a dropped precinct.
       proved require if before.has_whole_reports() and after.candidates != before.candidates {
         every place: Place { after.reports_kept(place).size == 0 }
@@ -138,11 +142,7 @@ pub fn State.edit_precinct(edit self, place: Place, change: fn(edit Precinct) fa
 
 // Saves a change to a listed precinct, and remembers the reports that it has lost.
 fn State.put_precinct(edit self, place: Place, take precinct: Precinct) {
-  kept = Set.of(precinct.reports.map(report => Int(report.id)))
-  for report in @precinct(place).reports {
-    if not kept.has(Int(report.id)) { @history.add(place, report) }
-  }
-
+  @history.add_lost(place, @precinct(place).reports, precinct.reports)
   @precincts.put(place, precinct)
 }
 
@@ -183,7 +183,7 @@ pub fn State.file(edit self, source: Name, place: Place, submission: Submission)
         source,
         result.kind,
         result.counts,
-        (old @history).has(place, source, result.kind, result.counts),
+        (old @history).remembers(place, source, result.kind, result.counts),
         @ranking,
       ) == (now, result)
   }
@@ -299,6 +299,15 @@ spec fn keeps_ids(before: State, after: State, place: Place) -> Bool {
           == (report.id, report.source, report.kind, report.counts)
       }
   }
+}
+
+// A report that leaves a place is remembered until there are 100 later ones to remember, and no
+// numbers are remembered unless their source had them in a report there.
+spec fn keeps_history(before: State, after: State, place: Place) -> Bool {
+  before.reports_kept(place).all(was => {
+    after.reports_kept(place).any(report => report.id == was.id)
+      or after.history.accounts_for(place, was)
+  }) and after.history.follows(before.history, place, before.reports_kept(place))
 }
 
 // Whether every count has votes for each candidate, and no report is for a ballot that's yet to
