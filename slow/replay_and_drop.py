@@ -29,6 +29,8 @@ def replay(share):
         assert reply.endswith(" accepted"), reply
         assert source.send(f"CAST {CROWDED} {CAST - 1}").endswith(" held:decrease")
         assert source.send(f"CAST {CROWDED} {CAST}") == reply
+        assert source.send(f"CAST {CROWDED} {CAST - 1}").endswith(" held:resent")
+        assert source.send(f"CAST {CROWDED} {CAST}") == reply
 
 
 def drop(share):

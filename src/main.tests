@@ -710,6 +710,16 @@ test "a connection is closed after a minute's silence before sign-in, or 12 hour
   })
 }
 
+test "a line has to be finished within 30 seconds" {
+  with_server(() => {
+    open_desk()
+    expect not write_bytes("county", "REPORT north/1 ann=60 bob=4", 29s).is_closed()
+    reply = write_bytes("county", "", 2s)
+    expect reply.is_closed() and reply.bytes() == ""
+    expect read_votes() == "ann=0 bob=0"
+  })
+}
+
 test "the server doesn't start with a token of both kinds, or a name that it can't print" {
   with_server(() => {
     send_sigterm()

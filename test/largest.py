@@ -2,7 +2,7 @@
 """Runs the largest election through the built server: 50,000 precincts, 32 candidates and 1,000
 sources, all with the longest names. Then kills it, and checks that the totals come back. It does
 that again with a figure of the ballots cast in every precinct. Last, the sources confirm each other's
-count in one precinct.
+count in one precinct, and some replay a long night in another.
 
 The test runner sets PROGRAM and PORT.
 """
@@ -133,6 +133,18 @@ def confirm():
     at_once(agree)
 
 
+def replay_long_night(share):
+    """Sends as many counts as the desk has to remember, and then the same again."""
+    source = Client(SOURCES[share])
+    night = [[votes + step for votes in counts_of(2)] for step in range(1, 101)]
+    *earlier, latest = [f"REPORT {PLACES[2]} {votes_text(counts)}" for counts in night]
+    replies = [source.send(request) for request in [*earlier, latest]]
+    assert all(reply.endswith(" accepted") for reply in replies), replies
+    for request in earlier:
+        assert source.send(request).endswith(" held:resent")
+    assert source.send(latest) == replies[-1]
+
+
 def check_total(editor, ruled_out=0):
     [line] = timed("TOTAL", lambda: editor.listing("TOTAL"))
     sums = [sum(column) for column in zip(*map(counts_of, range(len(PLACES))))]
@@ -175,6 +187,7 @@ def run(afterward=lambda: None):
         # The crowded precinct is disputed, so it goes by its registration.
         check_total(Client("eve"), ruled_out=(REGISTERED - CAST) * (len(PLACES) - 1))
         timed("998 confirmed counts on one precinct", confirm)
+        timed("100 nights of 100 counts, each replayed", lambda: at_once(replay_long_night))
         afterward()
         server.terminate()
         assert server.wait(20) == 0, "the server didn't stop cleanly"
