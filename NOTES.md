@@ -1,8 +1,7 @@
 # Notes
 
 ## Open questions about the spec
-- **Should a second source be able to confirm a count that only lowers its source's accepted one?** The ticket on confirming makes no exception for it, but rule 9 outranks that, so a count that gives nobody more votes than its source's accepted one is still held. The desk can't tell such a correction from the start of a replay. Say that the wire has sent 20/20, 60/30 and 150/35, and another source is still at 20/20. If the replayed 20/20 were accepted, it would replace 150/35, which would come back as a new count, and could be held as a `jump`. Even a small step back is open to that, since the count that returns is checked against whichever is chosen by then. The cost is that a source that corrects 520/830 to 520/380 still needs an editor's `ACCEPT`, even if another source agrees.
-- **Should two sources be able to confirm a count above registration?** The ticket makes no exception for that either, but SPEC.md and rule 2 outrank it, so both counts are held.
+None.
 
 ## Rules that must always hold
 1. Every total is the exact sum of one chosen report per precinct.
@@ -37,6 +36,16 @@ The owner has decided these:
 - A server has one race, and each ballot has one vote.
 - `low` stays at a tenth of registration, since the desk can't tell a lost first digit from a poor turnout.
 - The thresholds for typos stay as README.md gives them, and its advice on a token that's typed as a name is enough.
+- A second source can't confirm a count that only lowers its source's accepted one, since the desk can't tell it from the start of a replay (rule 9). So a source that corrects 520/830 to 520/380 needs an editor's `ACCEPT`, even if another source agrees.
+- Two sources can't confirm a count above registration (rule 2), so both are held.
+- Of two sources that agree on a suspect count, only the second is confirmed. The first stays held, even when it's repeated.
+- One count that nothing could be checked against is enough to call a race.
+- `FINAL` overrules a larger accepted figure with no dispute.
+- Rejecting a report doesn't bring back the one that it replaced, whether it did that on arrival or by an editor's decision.
+- A report for a precinct that isn't listed gets `ERR missing`, and editors aren't told.
+- A second `PRECINCT` for the same place is a correction, and gets no warning.
+- A count is only compared with its source's own and the chosen one, even if the chosen source has stalled.
+- A line has to be finished within 30 seconds, or its connection is closed with no reply.
 - The claim in src/main.stet that nothing else uses the store has three approved exceptions: answering a request, opening the store and its upkeep.
 
 These follow from the design:
@@ -52,7 +61,6 @@ These follow from the design:
 - Data that was saved before there were figures opens with nobody trusted. A version that doesn't hold resent reports can't open data that this one has saved.
 - An editor's decision about a report that has been replaced gets `ERR gone`.
 - `ERR stale` goes by ids alone. A resent report has a new id, so an editor who accepts it or makes it final does discard its source's accepted one.
-- Accepting a report discards its source's earlier one of that kind, so rejecting it afterward doesn't bring that back.
 - A rejected report is kept, so repeating it doesn't get it counted. An editor can still accept it.
 - Lowering a registration holds every accepted report that no longer fits, and raising it frees none. Lowering it below a final report gets `ERR final`, until the precinct is reopened.
 - While a precinct has a final report, no other can be accepted by an editor or made final. Rejecting the final report reopens the precinct.

@@ -1,4 +1,5 @@
 # Reviews
+Each review describes the desk as it was then. Both bugs have since been fixed, and the owner has decided every question. README.md and NOTES.md say what holds today.
 
 ## 2027-01-07, at 2a9b1be
 This found one bug. Each case below was run on a built server, after `PRECINCT north/1 n`, `RANK county 1`, `RANK wire 2` and `OPEN ann bob`. 520/380 means `REPORT north/1 ann=520 bob=380`.
