@@ -12,7 +12,8 @@ import ./access
 import ./state { database }
 import ./talk
 
-// Nothing reads or changes the desk without going through the check of who's asking.
+// Nothing reads or changes the desk without going through the check of who's asking. The owner has
+// approved these three exceptions.
 claim never uses saved_state.Store except [
   talk.respond,
   saved_state.Database.open_in,
