@@ -67,7 +67,7 @@ test "reports wait for the count to open, and then fix the candidates" {
 }
 
 test "a report names each candidate once, in any order" {
-  var desk = Desk.opened()
+  var desk = Desk.usual()
   for votes in ["", "ann=1", "ann=1 ann=2", "ann=1 cy=2", "ann=1 bob=2 bob=2", "1 2"] {
     expect desk.ask("REPORT north/1 {votes}") == "ERR counts"
   }
@@ -78,7 +78,7 @@ test "a report names each candidate once, in any order" {
 }
 
 test "a report needs a ranked source, a known precinct and counts in range" {
-  var desk = Desk.opened()
+  var desk = Desk.usual()
   expect desk.report("blog", 1, 2) == "ERR unranked"
   expect desk.report("county", 1, 2, "north/2") == "ERR missing"
   expect desk.report("county", each(-1, 1_000_000_000_000), 2) == "ERR bad_number"
@@ -100,7 +100,7 @@ test "a figure needs a ranked and trusted source, an open count and a known prec
 }
 
 test "a precinct can be dropped once none of its reports could count" {
-  var desk = Desk.opened()
+  var desk = Desk.usual()
   _ = desk.report("county", 60, 40)
   expect desk.ask("DROP north/1") == "ERR in_use"
   desk.run(["REJECT north/1 1", "DROP north/1"])
@@ -109,7 +109,7 @@ test "a precinct can be dropped once none of its reports could count" {
 }
 
 test "a precinct can't be dropped while a report there is held, final or from an unranked source" {
-  var desk = Desk.opened()
+  var desk = Desk.usual()
   _ = desk.report("wire", 6, 4)
   desk.run(["REJECT north/1 1"])
   _ = desk.report("county", 60, 40)
@@ -118,15 +118,14 @@ test "a precinct can't be dropped while a report there is held, final or from an
 }
 
 test "a count above registration can't be dropped before an editor has ruled on it" {
-  var desk = Desk.opened()
+  var desk = Desk.usual()
   expect desk.report("county", 600, 401) == "OK 1 held:over_registration"
   expect desk.ask("DROP north/1") == "ERR in_use"
   expect desk.statuses() == "1 held:over_registration"
 }
 
 test "a precinct that's added again has its rejected reports back, and its ids go on" {
-  var desk = Desk.opened()
-  desk.run(["PRECINCT south/1 300"])
+  var desk = Desk.usual(["PRECINCT south/1 300"])
   expect desk.report("wire", 60, 40) == "OK 1 accepted"
   desk.run(["REJECT north/1 1", "DROP north/1", "OPEN ann bob", "PRECINCT north/1 50"])
   expect desk.report("county", 7, 5) == "OK 2 accepted"
@@ -138,7 +137,7 @@ test "a precinct that's added again has its rejected reports back, and its ids g
 }
 
 test "changing the candidates forgets a dropped precinct's reports, but not its ids" {
-  var desk = Desk.opened()
+  var desk = Desk.usual()
   expect desk.report("wire", 60, 40) == "OK 1 accepted"
   desk.run(["REJECT north/1 1", "DROP north/1", "OPEN ann cy", "PRECINCT north/1 1000"])
   expect desk.statuses() == ""
@@ -147,7 +146,7 @@ test "changing the candidates forgets a dropped precinct's reports, but not its 
 }
 
 test "forgotten reports stay forgotten if the candidates change back, and their ids stay used" {
-  var desk = Desk.opened()
+  var desk = Desk.usual()
   _ = desk.report("wire", 60, 40)
   desk.run(["REJECT north/1 1", "DROP north/1", "OPEN bob ann", "OPEN ann bob"])
   desk.run(["PRECINCT north/1 1000", "DROP north/1", "PRECINCT north/1 1000"])
@@ -164,7 +163,7 @@ test "a dropped precinct doesn't count towards the 50,000, and needs room to com
 }
 
 test "a figure keeps its precinct and the candidates in use, and its rejection outlasts a DROP" {
-  var desk = Desk.trusting_county()
+  var desk = Desk.usual(["TRUST county"])
   expect desk.cast("county", 550) == "OK 1 accepted"
   expect desk.ask(each("DROP north/1", "OPEN ann cy")) == "ERR in_use"
   desk.run(["REJECT north/1 1", "DROP north/1", "PRECINCT north/1 1000"])

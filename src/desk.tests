@@ -9,10 +9,11 @@ pub type Desk { state: State = State.new() }
 
 pub fn Desk.new() -> Desk { Desk {} }
 
-// A desk that's ready for reports on north/1.
-pub fn Desk.opened() -> Desk {
+// A desk that's ready for reports on north/1, and trusts nobody, after any further commands.
+pub fn Desk.usual(further: [Str] = []) -> Desk {
   var desk = Desk()
   desk.run(["PRECINCT north/1 1000", "RANK county 1", "RANK wire 2", "RANK rita 2", "OPEN ann bob"])
+  desk.run(further)
   desk
 }
 
@@ -21,24 +22,14 @@ pub fn Desk.report(edit self, source: Name, ann: Int, bob: Int, place: Str = "no
   @ask("REPORT {place} ann={ann} bob={bob}", source)
 }
 
-// A desk that's ready for reports on north/1 and south/1, and trusts the county but not the wire.
-pub fn Desk.trusting_county() -> Desk {
-  var desk = Desk()
-  desk.run(["PRECINCT north/1 1000", "PRECINCT south/1 300", "RANK county 1", "RANK wire 2"])
-  desk.run(["OPEN ann bob", "TRUST county"])
-  desk
-}
-
 // Returns the reply to a figure of the ballots cast.
 pub fn Desk.cast(edit self, source: Name, ballots: Int, place: Str = "north/1") -> Text {
   @ask("CAST {place} {ballots}", source)
 }
 
-// The same as `opened`, but with the longest ballot, whose candidates are c0 to c31.
+// The usual desk, but with the longest ballot, whose candidates are c0 to c31.
 pub fn Desk.with_full_ballot() -> Desk {
-  var desk = Desk.opened()
-  desk.run(["OPEN {List.filled_by(32, at => "c{at}").join(" ")}"])
-  desk
+  Desk.usual(["OPEN {List.filled_by(32, at => "c{at}").join(" ")}"])
 }
 
 // Reports on north/1 for the full ballot. Each of `votes` is a candidate's position and count, and

@@ -7,8 +7,7 @@ fn status_of(edit desk: Desk, ann: Int, place: Str = "north/1") -> Text {
 
 // A desk where the county has sent 1,000 votes for Ann, 1,001, and so on.
 fn desk_after(report_count: Int) -> Desk {
-  var desk = Desk.trusting_county()
-  desk.run(["PRECINCT north/1 5000"])
+  var desk = Desk.usual(["TRUST county", "PRECINCT north/1 5000"])
   for ann in 1_000..1_000 + report_count { expect status_of(edit desk, ann) == "accepted" }
 
   desk

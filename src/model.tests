@@ -480,7 +480,7 @@ fn check_night(ballot_size: BallotSize, trusted: [Bool], steps: [Step]) {
   // room for an extra digit.
   sheets = [30 * ballot_size, 1_000, 1_000].map(registered => Sheet { registered })
   ranks = [1, 2, 2].map(number => Rank { number, is_trusted: false })
-  var desk = Desk.opened(), model = Model { ballot_size, sheets, ranks }
+  var desk = Desk.usual(), model = Model { ballot_size, sheets, ranks }
   desk.run(["OPEN {names[..ballot_size].join(" ")}"])
   for at, sheet in model.sheets { desk.run(["PRECINCT {places[at]} {sheet.registered}"]) }
 

@@ -1,7 +1,7 @@
 import ./desk { Desk }
 
 test "a count above registration is held, and the source's last good count stays" {
-  var desk = Desk.opened()
+  var desk = Desk.usual()
   expect desk.report("county", 600, 400) == "OK 1 accepted"
   expect desk.report("county", 600, 401) == "OK 2 held:over_registration"
   expect desk.ask("SHOW north/1").lines() == [
@@ -14,7 +14,7 @@ test "a count above registration is held, and the source's last good count stays
 }
 
 test "a source's correction replaces its held report, and nobody else's" {
-  var desk = Desk.opened()
+  var desk = Desk.usual()
   expect desk.report("rita", 60, 40) == "OK 1 accepted"
   expect desk.report("wire", 600, 40) == "OK 2 held:jump"
   expect desk.report("county", 900, 40) == "OK 3 held:jump"
@@ -23,7 +23,7 @@ test "a source's correction replaces its held report, and nobody else's" {
 }
 
 test "a source's correction doesn't replace a count above registration" {
-  var desk = Desk.opened()
+  var desk = Desk.usual()
   expect desk.report("wire", 9_000, 40) == "OK 1 held:over_registration"
   expect desk.report("county", 999_999_999_999, 40) == "OK 2 held:over_registration"
   expect desk.report("county", 90, 40) == "OK 3 accepted"
@@ -31,8 +31,7 @@ test "a source's correction doesn't replace a count above registration" {
 }
 
 test "a count above registration keeps the race disputed, whatever its source sends next" {
-  var desk = Desk.opened()
-  desk.run(["PRECINCT south/1 300"])
+  var desk = Desk.usual(["PRECINCT south/1 300"])
   expect desk.report("county", 800, 100) == "OK 1 accepted"
   for (ann, bob, reply) in [
     (300, 1_100, "OK 2 held:over_registration"),
@@ -52,7 +51,7 @@ test "a count above registration keeps the race disputed, whatever its source se
 }
 
 test "a count above registration gives way only to another, even once the registration is raised" {
-  var desk = Desk.opened()
+  var desk = Desk.usual()
   expect desk.report("wire", 600, 500) == "OK 1 held:over_registration"
   expect desk.report("wire", 700, 600) == "OK 2 held:over_registration"
   expect desk.statuses() == "2 held:over_registration"
@@ -64,7 +63,7 @@ test "a count above registration gives way only to another, even once the regist
 }
 
 test "a count that was held by a slip in the registration waits for an editor" {
-  var desk = Desk.opened()
+  var desk = Desk.usual()
   expect desk.report("county", 520, 180) == "OK 1 accepted"
   desk.run(["PRECINCT north/1 100", "PRECINCT north/1 1000"])
   expect desk.report("county", 180, 520) == "OK 2 accepted"
@@ -77,7 +76,7 @@ test "a count that was held by a slip in the registration waits for an editor" {
 }
 
 test "a hold of another kind can't be withdrawn while a lowered registration is below it" {
-  var desk = Desk.opened()
+  var desk = Desk.usual()
   expect desk.report("wire", 60, 40) == "OK 1 accepted"
   expect desk.report("wire", 600, 40) == "OK 2 held:jump"
   desk.run(["PRECINCT north/1 639"])
@@ -89,7 +88,7 @@ test "a hold of another kind can't be withdrawn while a lowered registration is 
 }
 
 test "a restarted feed's zeros withdraw nothing, but its next count does" {
-  var desk = Desk.opened()
+  var desk = Desk.usual()
   expect desk.report("county", 800, 100) == "OK 1 accepted"
   expect desk.report("wire", 100, 800) == "OK 2 held:swapped"
   expect desk.report("wire", 0, 0) == "OK 3 accepted"
@@ -101,7 +100,7 @@ test "a restarted feed's zeros withdraw nothing, but its next count does" {
 }
 
 test "zeros withdraw nothing when they're held themselves" {
-  var desk = Desk.opened()
+  var desk = Desk.usual()
   expect desk.report("wire", 60, 40) == "OK 1 accepted"
   expect desk.report("wire", 600, 40) == "OK 2 held:jump"
   expect desk.report("wire", 0, 0) == "OK 3 held:decrease"
@@ -109,7 +108,7 @@ test "zeros withdraw nothing when they're held themselves" {
 }
 
 test "a repeat gets the same answer and changes nothing" {
-  var desk = Desk.opened()
+  var desk = Desk.usual()
   for _ in 0..2 {
     expect desk.report("county", 60, 40) == "OK 1 accepted"
     expect desk.report("county", 6_000, 40) == "OK 2 held:over_registration"
@@ -117,7 +116,7 @@ test "a repeat gets the same answer and changes nothing" {
 }
 
 test "a late retry doesn't withdraw a hold that gives someone more votes" {
-  var desk = Desk.opened()
+  var desk = Desk.usual()
   (ann, bob, reason) = each((600, 40, "jump"), (10, 41, "swapped"))
   expect desk.report("wire", 60, 40) == "OK 1 accepted"
   expect desk.report("wire", ann, bob) == "OK 2 held:{reason}"
@@ -126,7 +125,7 @@ test "a late retry doesn't withdraw a hold that gives someone more votes" {
 }
 
 test "a repeat withdraws neither another source's hold, nor one that was above registration" {
-  var desk = Desk.opened()
+  var desk = Desk.usual()
   _ = desk.report("wire", 60, 40)
   desk.run(["PRECINCT north/1 99", "PRECINCT north/1 1000"])
   _ = desk.report("wire", 120, 90)
@@ -137,7 +136,7 @@ test "a repeat withdraws neither another source's hold, nor one that was above r
 }
 
 test "a repeat of a held or rejected report withdraws nothing" {
-  var desk = Desk.opened()
+  var desk = Desk.usual()
   _ = desk.report("wire", 300, 200)
   _ = desk.report("wire", 120, 90)
   _ = desk.report("wire", 0, 0)
@@ -148,7 +147,7 @@ test "a repeat of a held or rejected report withdraws nothing" {
 }
 
 test "lowering the registration holds a count that no longer fits, and raising it frees none" {
-  var desk = Desk.opened()
+  var desk = Desk.usual()
   expect desk.report("county", 60, 40) == "OK 1 accepted"
   desk.run(["PRECINCT north/1 100"])
   expect desk.report("county", 60, 40) == "OK 1 accepted"
@@ -157,7 +156,7 @@ test "lowering the registration holds a count that no longer fits, and raising i
 }
 
 test "an accepted report replaces its source's earlier one" {
-  var desk = Desk.opened()
+  var desk = Desk.usual()
   _ = desk.report("wire", 6, 4)
   _ = desk.report("county", 60, 40)
   _ = desk.report("county", 40, 60)
@@ -167,7 +166,7 @@ test "an accepted report replaces its source's earlier one" {
 }
 
 test "a count above registration can be accepted only once the registration is raised" {
-  var desk = Desk.opened()
+  var desk = Desk.usual()
   _ = desk.report("county", 600, 401)
   decision = each("ACCEPT north/1 1", "FINAL north/1 1")
   expect desk.ask(decision) == "ERR too_many"
@@ -176,14 +175,14 @@ test "a count above registration can be accepted only once the registration is r
 }
 
 test "a decision about a report that has been replaced is refused" {
-  var desk = Desk.opened()
+  var desk = Desk.usual()
   _ = desk.report("county", 60, 40)
   _ = desk.report("county", 70, 50)
   expect desk.ask("{each("ACCEPT", "REJECT", "FINAL")} north/1 1") == "ERR gone"
 }
 
 test "a rejected report gives way to the next source, and stays rejected until an editor relents" {
-  var desk = Desk.opened()
+  var desk = Desk.usual()
   _ = desk.report("wire", 60, 40)
   _ = desk.report("county", 160, 40)
   desk.run(["REJECT north/1 2"])
@@ -196,7 +195,7 @@ test "a rejected report gives way to the next source, and stays rejected until a
 }
 
 test "a final report overrules the ranking until the precinct is reopened" {
-  var desk = Desk.opened()
+  var desk = Desk.usual()
   _ = desk.report("county", 30, 20)
   _ = desk.report("wire", 60, 40)
   desk.run(["FINAL north/1 2", "FINAL north/1 2", "ACCEPT north/1 2", "UNRANK wire"])
@@ -207,7 +206,7 @@ test "a final report overrules the ranking until the precinct is reopened" {
 }
 
 test "no source can replace a final report" {
-  var desk = Desk.opened()
+  var desk = Desk.usual()
   _ = desk.report("wire", 60, 40)
   desk.run(["FINAL north/1 1"])
   expect desk.report("wire", 59, 40) == "OK 2 held:decrease"
@@ -219,7 +218,7 @@ test "no source can replace a final report" {
 }
 
 test "a slip in the registration doesn't let a source replace a final report" {
-  var desk = Desk.opened()
+  var desk = Desk.usual()
   _ = desk.report("wire", 100, 800)
   desk.run(["FINAL north/1 1"])
   _ = desk.ask("PRECINCT north/1 100")
@@ -228,7 +227,7 @@ test "a slip in the registration doesn't let a source replace a final report" {
 }
 
 test "the registration can go below a final report only once the precinct is reopened" {
-  var desk = Desk.opened()
+  var desk = Desk.usual()
   _ = desk.report("wire", 60, 40)
   desk.run(["FINAL north/1 1", "PRECINCT north/1 100"])
   expect desk.ask("PRECINCT north/1 99") == "ERR final"
@@ -238,16 +237,9 @@ test "the registration can go below a final report only once the precinct is reo
 
 // ## Confirming
 
-// A desk where the county outranks the wire, and the wire outranks Rita.
-fn desk_with_three_ranks() -> Desk {
-  var desk = Desk.opened()
-  desk.run(["RANK rita 3"])
-  desk
-}
-
-// The same, once Rita's typo has got the wire's true count held.
+// A desk where Rita ranks last, and her typo has got the wire's true count held.
 fn desk_defending_a_typo() -> Desk {
-  var desk = desk_with_three_ranks()
+  var desk = Desk.usual(["RANK rita 3"])
   expect desk.report("rita", 100, 600) == "OK 1 accepted"
   expect desk.report("wire", 600, 100) == "OK 2 held:swapped"
   desk
@@ -271,7 +263,7 @@ test "a held count confirms another source's, and stays held" {
 }
 
 test "an accepted count confirms a correction, which replaces the typo" {
-  var desk = desk_with_three_ranks()
+  var desk = Desk.usual(["RANK rita 3"])
   expect desk.report("wire", 520, 380) == "OK 1 accepted"
   expect desk.report("county", 520, 38) == "OK 2 accepted"
   expect desk.report("county", 520, 380) == "OK 3 accepted"
@@ -287,7 +279,7 @@ test "only the very same votes confirm a count, which then withdraws its source'
 }
 
 test "the ranking decides whether a confirmed count is chosen" {
-  var desk = desk_with_three_ranks()
+  var desk = Desk.usual(["RANK rita 3"])
   expect desk.report("county", 100, 600) == "OK 1 accepted"
   expect desk.report("wire", 600, 100) == "OK 2 held:swapped"
   expect desk.report("rita", 600, 100) == "OK 3 accepted"
@@ -327,7 +319,7 @@ test "a source can't confirm its own count, by repeating it or by coming back to
 }
 
 test "nothing is confirmed in a precinct that has a final report" {
-  var desk = desk_with_three_ranks()
+  var desk = Desk.usual(["RANK rita 3"])
   expect desk.report("rita", 100, 600) == "OK 1 accepted"
   desk.run(["FINAL north/1 1"])
   expect desk.report("wire", 600, 100) == "OK 2 held:after_final"
@@ -339,21 +331,20 @@ test "nothing is confirmed in a precinct that has a final report" {
 }
 
 test "zeros are never confirmed" {
-  var desk = Desk.opened()
+  var desk = Desk.usual()
   expect desk.report("wire", 0, 0) == "OK 1 accepted"
   expect desk.report("county", 60, 40) == "OK 2 accepted"
   expect desk.report("county", 0, 0) == "OK 3 held:decrease"
 }
 
 test "figures don't confirm each other" {
-  var desk = desk_with_three_ranks()
-  desk.run(["TRUST county", "TRUST wire"])
+  var desk = Desk.usual(["RANK rita 3", "TRUST county", "TRUST wire"])
   expect desk.cast("wire", 90) == "OK 1 held:low"
   expect desk.cast("county", 90) == "OK 2 held:low"
 }
 
 test "a count above registration is held, however many sources send it" {
-  var desk = desk_with_three_ranks()
+  var desk = Desk.usual(["RANK rita 3"])
   expect desk.report("rita", 100, 600) == "OK 1 accepted"
   expect desk.report("wire", 900, 101) == "OK 2 held:over_registration"
   expect desk.report("county", 900, 101) == "OK 3 held:over_registration"
@@ -365,7 +356,7 @@ test "a count above registration is held, however many sources send it" {
 }
 
 test "a count that falls for one candidate is confirmed if it rises for another" {
-  var desk = Desk.opened()
+  var desk = Desk.usual()
   expect desk.report("county", 830, 100) == "OK 1 accepted"
   expect desk.report("wire", 380, 101) == "OK 2 accepted"
   expect desk.report("county", 380, 102) == "OK 3 held:decrease"
@@ -374,7 +365,7 @@ test "a count that falls for one candidate is confirmed if it rises for another"
 }
 
 test "a source that's behind doesn't confirm a replayed count, so the replay leaves no dispute" {
-  var desk = desk_with_three_ranks()
+  var desk = Desk.usual(["RANK rita 3"])
   _ = desk.report("rita", 20, 20)
   for (ann, bob) in [(20, 20), (60, 30), (150, 35)] { _ = desk.report("wire", ann, bob) }
 
@@ -386,7 +377,7 @@ test "a source that's behind doesn't confirm a replayed count, so the replay lea
 }
 
 test "a replay of one small step leaves no dispute, even if the choice changes meanwhile" {
-  var desk = desk_with_three_ranks()
+  var desk = Desk.usual(["RANK rita 3"])
   _ = desk.report("rita", 590, 100)
   for ann in [590, 600] { _ = desk.report("wire", ann, 100) }
 
@@ -397,7 +388,7 @@ test "a replay of one small step leaves no dispute, even if the choice changes m
 }
 
 test "a count that only lowers its source's isn't confirmed, even if the desk never got it" {
-  var desk = desk_with_three_ranks()
+  var desk = Desk.usual(["RANK rita 3"])
   _ = desk.report("rita", 20, 20)
   expect desk.report("wire", 150, 90) == "OK 2 accepted"
   expect desk.report("wire", 20, 20) == "OK 3 held:decrease"
@@ -406,7 +397,7 @@ test "a count that only lowers its source's isn't confirmed, even if the desk ne
 }
 
 test "two feeds that replay in step don't confirm each other" {
-  var desk = Desk.opened()
+  var desk = Desk.usual()
   for _ in 0..2 {
     for (ann, bob) in [(0, 0), (60, 40), (120, 90), (300, 200)] {
       _ = desk.report("wire", ann, bob)
@@ -420,8 +411,7 @@ test "two feeds that replay in step don't confirm each other" {
 // ## Figures
 
 test "a figure is held if it's above registration, or a tenth of it or less" {
-  var desk = Desk.trusting_county()
-  desk.run(["PRECINCT north/1 {each(1_000, 1_009)}"])
+  var desk = Desk.usual(["TRUST county", "PRECINCT north/1 {each(1_000, 1_009)}"])
   (cast, status) = each(
     (1, "held:low"),
     (100, "held:low"),
@@ -433,8 +423,7 @@ test "a figure is held if it's above registration, or a tenth of it or less" {
 }
 
 test "a figure is held for the first reason that applies" {
-  var desk = Desk.trusting_county()
-  desk.run(["TRUST wire"])
+  var desk = Desk.usual(["TRUST county", "TRUST wire"])
   _ = desk.report("wire", 30, 20)
   _ = desk.cast("county", 550)
   desk.run(["FINAL north/1 1"])
@@ -445,7 +434,7 @@ test "a figure is held for the first reason that applies" {
 }
 
 test "a source's figures and counts never replace, withdraw or hold each other" {
-  var desk = Desk.trusting_county()
+  var desk = Desk.usual(["TRUST county"])
   expect desk.cast("county", 900) == "OK 1 accepted"
   expect desk.report("county", 60, 40) == "OK 2 accepted"
   expect desk.cast("county", 1_100) == "OK 3 held:over_registration"
@@ -459,7 +448,7 @@ test "a source's figures and counts never replace, withdraw or hold each other" 
 }
 
 test "an editor who picks a figure or a count leaves the source's other kind alone" {
-  var desk = Desk.trusting_county()
+  var desk = Desk.usual(["TRUST county"])
   _ = desk.cast("county", 550)
   _ = desk.report("county", 400, 140)
   _ = desk.cast("county", 540)
@@ -468,7 +457,7 @@ test "an editor who picks a figure or a count leaves the source's other kind alo
 }
 
 test "a figure is listed, but is never chosen or final" {
-  var desk = Desk.trusting_county()
+  var desk = Desk.usual(["TRUST county"])
   _ = desk.cast("county", 550)
   _ = desk.cast("county", 1_100)
   expect desk.ask("FINAL north/1 {each(1, 2)}") == "ERR no_votes"
@@ -480,7 +469,7 @@ test "a figure is listed, but is never chosen or final" {
 }
 
 test "a source can withdraw a figure that's low or has fallen, and an editor can accept it" {
-  var desk = Desk.trusting_county()
+  var desk = Desk.usual(["TRUST county"])
   expect desk.cast("county", 100) == "OK 1 held:low"
   expect desk.line()
     == "north/1 registered=1000 counted=0 outstanding=1000 dispute=held source=none"
@@ -498,7 +487,7 @@ test "a source can withdraw a figure that's low or has fallen, and an editor can
 }
 
 test "a figure waits for an editor if it's above registration, even a lowered one" {
-  var desk = Desk.trusting_county()
+  var desk = Desk.usual(["PRECINCT south/1 300", "TRUST county"])
   expect desk.report("county", 400, 140) == "OK 1 accepted"
   expect desk.cast("county", 1_100) == "OK 2 held:over_registration"
   expect desk.cast("county", 550) == "OK 3 accepted"
@@ -514,7 +503,7 @@ test "a figure waits for an editor if it's above registration, even a lowered on
 }
 
 test "an accepted figure lets a precinct close, but a new one above its final report is held" {
-  var desk = Desk.trusting_county()
+  var desk = Desk.usual(["PRECINCT south/1 300", "TRUST county"])
   expect desk.cast("county", 550) == "OK 1 accepted"
   expect desk.report("county", 400, 140) == "OK 2 accepted"
   desk.run(["FINAL north/1 2"])
@@ -529,7 +518,7 @@ test "an accepted figure lets a precinct close, but a new one above its final re
 }
 
 test "a new figure leaves a held count waiting, and a new count a held figure" {
-  var desk = Desk.trusting_county()
+  var desk = Desk.usual(["TRUST county"])
   expect desk.cast("county", 550) == "OK 1 accepted"
   expect desk.report("county", 400, 140) == "OK 2 accepted"
   expect desk.report("county", 140, 400) == "OK 3 held:swapped"
@@ -546,15 +535,8 @@ test "a new figure leaves a held count waiting, and a new count a held figure" {
 
 // ## Old reports
 
-// A desk that has only north/1, and trusts the county.
-fn desk_with_one_precinct() -> Desk {
-  var desk = Desk.opened()
-  desk.run(["TRUST county"])
-  desk
-}
-
 test "a late retry doesn't undo an editor's decision, even if another source agrees with it" {
-  var desk = desk_with_one_precinct()
+  var desk = Desk.usual(["TRUST county"])
   expect desk.report("county", 100, 600) == "OK 1 accepted"
   expect desk.report("wire", 100, 600) == "OK 2 accepted"
   expect desk.report("county", 600, 100) == "OK 3 held:swapped"
@@ -565,7 +547,7 @@ test "a late retry doesn't undo an editor's decision, even if another source agr
 }
 
 test "a resent count confirms nothing, and an editor can accept it" {
-  var desk = desk_with_one_precinct()
+  var desk = Desk.usual(["TRUST county"])
   expect desk.report("county", 100, 600) == "OK 1 accepted"
   expect desk.report("county", 600, 100) == "OK 2 held:swapped"
   desk.run(["ACCEPT north/1 2"])
@@ -578,7 +560,7 @@ test "a resent count confirms nothing, and an editor can accept it" {
 }
 
 test "a replay doesn't bring back a figure that was mended" {
-  var desk = desk_with_one_precinct()
+  var desk = Desk.usual(["TRUST county"])
   expect desk.cast("county", 550) == "OK 1 accepted"
   expect desk.cast("county", 990) == "OK 2 accepted"
   expect desk.cast("county", 560) == "OK 3 held:decrease"
@@ -593,7 +575,7 @@ test "a replay doesn't bring back a figure that was mended" {
 }
 
 test "a resent count is held as above registration first, and for no other reason" {
-  var desk = Desk.opened()
+  var desk = Desk.usual()
   _ = desk.report("county", 600, 500)
   _ = desk.report("county", 700, 600)
   _ = desk.report("county", 60, 40)
@@ -605,7 +587,7 @@ test "a resent count is held as above registration first, and for no other reaso
 }
 
 test "a resent count is an ordinary hold, which can be repeated, withdrawn or rejected" {
-  var desk = Desk.opened()
+  var desk = Desk.usual()
   _ = desk.report("county", 60, 40)
   _ = desk.report("county", 90, 60)
   for _ in 0..2 { expect desk.report("county", 60, 40) == "OK 3 held:resent" }
@@ -618,7 +600,7 @@ test "a resent count is an ordinary hold, which can be repeated, withdrawn or re
 }
 
 test "zeros don't withdraw a resent count, whether they're resent or repeated" {
-  var desk = Desk.opened()
+  var desk = Desk.usual()
   for ann in [0, 60, 90] { _ = desk.report("county", ann, 0) }
 
   expect desk.report("county", 60, 0) == "OK 4 held:resent"
@@ -629,7 +611,7 @@ test "zeros don't withdraw a resent count, whether they're resent or repeated" {
 }
 
 test "a resent count can't be withdrawn while a lowered registration is below it" {
-  var desk = Desk.opened()
+  var desk = Desk.usual()
   for (ann, bob) in [(60, 40), (600, 40), (61, 40)] { _ = desk.report("county", ann, bob) }
 
   expect desk.report("county", 600, 40) == "OK 4 held:resent"
@@ -640,7 +622,7 @@ test "a resent count can't be withdrawn while a lowered registration is below it
 }
 
 test "a replay doesn't withdraw a newer hold" {
-  var desk = desk_with_one_precinct()
+  var desk = Desk.usual(["TRUST county"])
   expect desk.report("county", 100, 20) == "OK 1 accepted"
   expect desk.report("county", 300, 100) == "OK 2 accepted"
   desk.run(["FINAL north/1 2"])
@@ -655,7 +637,7 @@ test "a replay doesn't withdraw a newer hold" {
 }
 
 test "a decision on an older count doesn't erase a newer one, until that's rejected" {
-  var desk = desk_with_one_precinct()
+  var desk = Desk.usual(["TRUST county"])
   expect desk.report("county", 600, 500) == "OK 1 held:over_registration"
   desk.run(["PRECINCT north/1 2000"])
   expect desk.report("county", 700, 1_000) == "OK 2 accepted"
@@ -668,7 +650,7 @@ test "a decision on an older count doesn't erase a newer one, until that's rejec
 }
 
 test "accepting an older figure doesn't erase a newer one, whether it's held or rejected" {
-  var desk = desk_with_one_precinct()
+  var desk = Desk.usual(["TRUST county"])
   expect desk.cast("county", 1_100) == "OK 1 held:over_registration"
   desk.run(["PRECINCT north/1 2000"])
   expect desk.cast("county", 1_900) == "OK 2 accepted"
@@ -681,7 +663,7 @@ test "accepting an older figure doesn't erase a newer one, whether it's held or 
 }
 
 test "a decision is only refused as stale if there's no other reason" {
-  var desk = desk_with_one_precinct()
+  var desk = Desk.usual(["TRUST county"])
   _ = desk.cast("county", 1_100)
   _ = desk.report("county", 600, 500)
   _ = desk.cast("county", 900)
@@ -696,8 +678,7 @@ test "a decision is only refused as stale if there's no other reason" {
 }
 
 test "raising the registration holds a figure that has become low, until an editor accepts it" {
-  var desk = desk_with_one_precinct()
-  desk.run(["PRECINCT north/1 200"])
+  var desk = Desk.usual(["TRUST county", "PRECINCT north/1 200"])
   expect desk.cast("county", 190) == "OK 1 accepted"
   expect desk.report("county", 120, 60) == "OK 2 accepted"
   desk.run(["PRECINCT north/1 1899"])
@@ -714,7 +695,7 @@ test "raising the registration holds a figure that has become low, until an edit
 }
 
 test "a raised registration holds a low figure even if it's untrusted, or there's a final report" {
-  var desk = desk_with_one_precinct()
+  var desk = Desk.usual(["TRUST county"])
   _ = desk.cast("county", 190)
   _ = desk.report("county", 120, 60)
   desk.run(["UNTRUST county", "FINAL north/1 2", "PRECINCT north/1 1900", "PRECINCT north/1 1000"])

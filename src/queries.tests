@@ -12,7 +12,7 @@ test "a long listing comes in pages" {
 }
 
 test "disputes come in pages too, which skip the other precincts" {
-  var desk = Desk.opened()
+  var desk = Desk.usual()
   for i in 0..=1_000 {
     place = "east/{i.zero_pad(4)}"
     desk.run(["PRECINCT {place} 9"])

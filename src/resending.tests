@@ -72,8 +72,7 @@ fn Night.counted(edit self) -> List<Text> {
 test "sending an old report again changes no total or ceiling, and withdraws no newer hold" (
   rounds: [(Step, Step, Pick); 20],
 ) {
-  var night = Night { desk: Desk.opened() }
-  night.desk.run(["TRUST county", "TRUST wire", "TRUST rita"])
+  var night = Night { desk: Desk.usual(["TRUST county", "TRUST wire", "TRUST rita"]) }
   for (first, second, pick) in rounds {
     night.take_step(first)
     night.take_step(second)

@@ -5,7 +5,7 @@ fn Desk.dispute(edit self) -> Text { @field("SHOW north/1", "dispute") }
 fn Desk.outstanding(edit self) -> Text { @field("SHOW north/1", "outstanding") }
 
 test "every registered voter is outstanding until counted, or until an editor closes the precinct" {
-  var desk = Desk.opened()
+  var desk = Desk.usual()
   expect desk.outstanding() == "1000"
   _ = desk.report("county", 60, 40)
   expect desk.outstanding() == "900"
@@ -16,7 +16,7 @@ test "every registered voter is outstanding until counted, or until an editor cl
 }
 
 test "sources that are only ahead of or behind the chosen one don't dispute it" {
-  var desk = Desk.opened()
+  var desk = Desk.usual()
   _ = desk.report("county", 60, 40)
   _ = desk.report("wire", 90, 40)
   _ = desk.report("rita", 30, 20)
@@ -24,8 +24,7 @@ test "sources that are only ahead of or behind the chosen one don't dispute it" 
 }
 
 test "counts that can't both be true are disputed, until a source catches up or is ruled out" {
-  var desk = Desk.opened()
-  desk.run(["PRECINCT north/2 10"])
+  var desk = Desk.usual(["PRECINCT north/2 10"])
   _ = desk.report("county", 60, 40)
   expect desk.report("wire", 59, 45) == "OK 2 accepted"
   expect desk.ask("DISPUTES").lines() == [
@@ -39,7 +38,7 @@ test "counts that can't both be true are disputed, until a source catches up or 
 }
 
 test "a held report is a dispute, even with nothing to compare it with" {
-  var desk = Desk.opened()
+  var desk = Desk.usual()
   _ = desk.report("wire", 6_000, 40)
   expect desk.dispute() == "held"
   desk.run([each("REJECT north/1 1", "UNRANK wire")])
@@ -47,7 +46,7 @@ test "a held report is a dispute, even with nothing to compare it with" {
 }
 
 test "more ballots than the final report has make the rest outstanding again, in either order" {
-  var desk = Desk.opened()
+  var desk = Desk.usual()
   _ = desk.report("county", 60, 40)
   if each(true, false) {
     desk.run(["FINAL north/1 1"])
@@ -84,7 +83,7 @@ test "a vote that the final report lacks is a conflict, wherever it is on the ba
 }
 
 test "a held figure disputes its precinct for as long as its source is trusted" {
-  var desk = Desk.trusting_county()
+  var desk = Desk.usual(["TRUST county"])
   _ = desk.report("county", 400, 140)
   _ = desk.cast("county", 1_100)
   expect desk.dispute() == "held" and desk.field("TOTAL", "at_stake") == "1180"
@@ -97,9 +96,9 @@ test "a held figure disputes its precinct for as long as its source is trusted" 
 }
 
 test "the ceiling is the largest figure from a trusted source, whatever its rank" {
-  var desk = Desk.trusting_county()
+  var desk = Desk.usual(["TRUST county"])
   expect desk.cast("wire", 600) == "ERR untrusted"
-  expect desk.ask("TRUST rita") == "ERR unranked"
+  expect desk.ask("TRUST blog") == "ERR unranked"
   expect desk.cast("county", 0) == "ERR bad_number"
   expect desk.cast("county", 5, "east/1") == "ERR missing"
   expect desk.cast("county", 550) == "OK 1 accepted"
@@ -115,7 +114,7 @@ test "the ceiling is the largest figure from a trusted source, whatever its rank
 }
 
 test "a count above the ceiling is a dispute, even if it isn't chosen, until a figure covers it" {
-  var desk = Desk.trusting_county()
+  var desk = Desk.usual(["PRECINCT south/1 300", "TRUST county"])
   expect desk.cast("county", 550) == "OK 1 accepted"
   expect desk.report("county", 300, 200) == "OK 2 accepted"
   expect desk.report("wire", 340, 220) == "OK 3 accepted"
@@ -127,7 +126,7 @@ test "a count above the ceiling is a dispute, even if it isn't chosen, until a f
 }
 
 test "a hold or a conflict comes ahead of a count above the ceiling" {
-  var desk = Desk.trusting_county()
+  var desk = Desk.usual(["TRUST county"])
   _ = desk.cast("county", 550)
   _ = desk.report("county", 350, 200)
   expect desk.dispute() == "none"
@@ -140,7 +139,7 @@ test "a hold or a conflict comes ahead of a count above the ceiling" {
 }
 
 test "a final report overrules a ceiling that's below it, until the precinct is reopened" {
-  var desk = Desk.trusting_county()
+  var desk = Desk.usual(["TRUST county"])
   _ = desk.cast("county", 500)
   _ = desk.report("county", 400, 140)
   _ = desk.report("wire", 390, 140)

@@ -8,7 +8,7 @@ import ./values
 type BallotSize = Int where 2 <= it <= values.max_candidates
 
 fn two_regions() -> Desk {
-  var desk = Desk.opened()
+  var desk = Desk.usual()
   desk.run(["PRECINCT north/2 300", "PRECINCT north-east/1 200", "PRECINCT north-east/2 50"])
   _ = desk.report("wire", 90, 60)
   _ = desk.report("county", 60, 40)

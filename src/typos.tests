@@ -2,7 +2,7 @@ import ./desk { Desk }
 
 // Returns the status of a source's second report.
 fn status_after(earlier: (Int, Int), later: (Int, Int), source: values.Name = "county") -> Text {
-  var desk = Desk.opened()
+  var desk = Desk.usual()
   expect desk.report("county", earlier.0, earlier.1) == "OK 1 accepted"
   desk.report(source, later.0, later.1).trim_prefix("OK 2 ")
 }
@@ -52,21 +52,21 @@ test "an extra digit is held even if nobody else has a vote" {
 }
 
 test "the best source's first report is checked against the one that it would replace" {
-  var desk = Desk.opened()
+  var desk = Desk.usual()
   _ = desk.report("wire", 60, 40)
   expect desk.report("county", 40, 60) == "OK 2 held:swapped"
   expect desk.chosen() == "wire"
 }
 
 test "a source is checked against its own last report, even if that isn't the chosen one" {
-  var desk = Desk.opened()
+  var desk = Desk.usual()
   _ = desk.report("county", 6, 4)
   _ = desk.report("wire", 60, 40)
   expect desk.report("wire", 40, 60) == "OK 3 held:swapped"
 }
 
 test "a typo isn't the baseline for the next report" {
-  var desk = Desk.opened()
+  var desk = Desk.usual()
   _ = desk.report("county", 60, 40)
   _ = desk.report("county", 40, 60)
   expect desk.report("county", 42, 65) == "OK 3 held:swapped"
