@@ -5,6 +5,16 @@ import ./queries
 import ./state { State }
 import ./values { Name }
 
+// The sources that the usual desk ranks.
+pub const sources: List<Name> = ["county", "wire", "rita"]
+
+// What an editor can do with a report.
+pub table Decision | command: Str {
+  accept           | "ACCEPT"
+  reject           | "REJECT"
+  final            | "FINAL"
+}
+
 pub type Desk { state: State = State.new() }
 
 pub fn Desk.new() -> Desk { Desk {} }

@@ -22,10 +22,10 @@ fn with_server(scenario: fn()) {
   )
 }
 
-// Opens a new connection, which is named after its client.
-fn sign_in(name: Str) {
+// Opens a new connection, which is named after its client unless it's given another name.
+fn sign_in(name: Str, connection: Str? = none) {
   role = if name is "eve" | "ed" { "editor" } else { "source" }
-  expect send(name, "AUTH {token(name)}") == "OK {role} {name}"
+  expect send(connection else name, "AUTH {token(name)}") == "OK {role} {name}"
 }
 
 // Sends a request on the named connection, which stays open. Returns the reply, which is empty if
@@ -150,7 +150,7 @@ test "each of an editor's commands survives a power failure that comes right aft
 test "a report isn't confirmed to a retry, or shown, while it's still on its way to the disk" {
   with_server(() => {
     open_desk()
-    expect send("retry", "AUTH {token("county")}") == "OK source county"
+    sign_in("county", connection: "retry")
     set_disk_fault(:slow(2s))
     for connection in ["county", "retry"] {
       expect write_bytes(connection, "REPORT north/1 ann=60 bob=40\n", 200ms).bytes() == ""
@@ -175,7 +175,7 @@ test "a feed that sends a batch, and after a crash what wasn't confirmed, causes
     set_disk_fault(:ok)
     start([])
 
-    expect send("retry", "AUTH {token("county")}") == "OK source county"
+    sign_in("county", connection: "retry")
     for at in replies.size..batch.size { expect send("retry", batch[at]) == "OK {at + 1} accepted" }
 
     sign_in("ed")
@@ -206,7 +206,7 @@ test "a feed that replays its night leaves no dispute, even after a power failur
     expect send("ed", "ACCEPT north/1 6").starts_with("ERR gone ")
 
     expect send("ed", "FINAL north/1 3") == "OK"
-    expect send("retry", "AUTH {token("wire")}") == "OK source wire"
+    sign_in("wire", connection: "retry")
     expect send("retry", "REPORT north/1 ann=120 bob=90") == "OK 7 held:resent"
     expect send("retry", "REPORT north/1 ann=300 bob=200") == "OK 3 final"
     expect send("ed", "TOTAL").contains(" closed=1 disputed=0 ")
@@ -225,7 +225,7 @@ test "a replay doesn't get a mended typo counted, even after a crash" {
     if each(true, false) { kill() } else { power_loss() }
     start([])
     sign_in("ed")
-    expect send("retry", "AUTH {token("county")}") == "OK source county"
+    sign_in("county", connection: "retry")
     expect send("retry", "REPORT north/1 ann=100 bob=50") == "OK 4 held:resent"
     expect send("retry", "REPORT north/1 ann=520 bob=830") == "OK 5 held:resent"
     expect send("ed", "SHOW north/1").lines() == [
@@ -322,7 +322,7 @@ test "a count that a second source confirmed survives a crash" {
       "3 source=county rank=1 status=accepted votes ann=600 bob=100",
     ]
     expect send("ed", "TOTAL").contains(" at_stake=1400 leader=ann lead=500 verdict=disputed ")
-    expect send("retry", "AUTH {token("wire")}") == "OK source wire"
+    sign_in("wire", connection: "retry")
     expect send("retry", "REPORT north/1 ann=600 bob=100") == "OK 2 held:swapped"
   })
 }
@@ -337,7 +337,7 @@ test "whatever fails, a confirmed report is kept, and a retry is counted once" {
     votes = read_votes()
     expect votes == "ann=60 bob=40" or (votes == "ann=30 bob=20" and not reply.starts_with("OK"))
 
-    expect send("retry", "AUTH {token("county")}") == "OK source county"
+    sign_in("county", connection: "retry")
     expect send("retry", "REPORT north/1 ann=60 bob=40") == "OK 2 accepted"
     expect read_votes() == "ann=60 bob=40"
   })
@@ -354,7 +354,7 @@ test "whatever fails, a confirmed figure is kept, and a retry is filed once" {
     expect desk.contains(" outstanding=350 ")
       or (desk.contains(" outstanding=300 ") and not reply.starts_with("OK"))
 
-    expect send("retry", "AUTH {token("county")}") == "OK source county"
+    sign_in("county", connection: "retry")
     expect send("retry", "CAST north/1 350") == "OK 2 accepted"
     expect read_desk().contains(" outstanding=350 ")
   })
@@ -412,7 +412,7 @@ test "when two sources send a suspect count at once, the first is held and confi
 test "a source can't confirm its own count by sending it on two connections at once" {
   with_server(() => {
     open_desk_with_typo()
-    expect send("twin", "AUTH {token("wire")}") == "OK source wire"
+    sign_in("wire", connection: "twin")
     (wire, twin) = simulate(
       only: [],
       () => tasks.all(

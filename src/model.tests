@@ -1,7 +1,6 @@
 // Runs random nights on the desk and on a plain model, which is written from README.md and shares
 // no code with it. The model works out every reply for itself, including which reports are held.
-import ./desk { Desk }
-import ./values
+import ./desk { Decision, Desk, sources }
 
 type Three = Int where 0 <= it <= 2  // With so few, random steps often meet.
 type Tens = Int where 0 <= it <= 5
@@ -27,14 +26,7 @@ type Step =
 
 type Slip = swap(Position, Position) | extra_digit(Position) | one_short(Position)
 
-table Decision | command: Str {
-  accept       | "ACCEPT"
-  reject       | "REJECT"
-  final        | "FINAL"
-}
-
 const places: List<Text> = ["north/1", "north/2", "south/1"]
-const sources: List<values.Name> = ["county", "wire", "rita"]
 const names: List<Text> = ["ann", "bob", "cy", "di"]
 
 // The model never removes a report, so its id is its position plus one.

@@ -1,6 +1,6 @@
 // Runs random nights on one precinct, on which sources often send an old request again. There's no
 // model here, and no rule for holding: this only looks at SHOW, for harm that must never happen.
-import ./desk { Desk }
+import ./desk { Decision, Desk, sources }
 import ./values { Name }
 
 type Source = Int where 0 <= it <= 2
@@ -13,14 +13,6 @@ type Step =
   | decide(pick: Pick, decision: Decision)
   | register(registered: Hundreds)
   | reopen
-
-table Decision | command: Str {
-  accept       | "ACCEPT"
-  reject       | "REJECT"
-  final        | "FINAL"
-}
-
-const sources: List<Name> = ["county", "wire", "rita"]
 
 data Request { source: Name, line: Text }
 type Night { desk: Desk, sent: List<Request> = [] }
