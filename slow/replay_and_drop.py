@@ -8,9 +8,9 @@ import sys
 from pathlib import Path
 
 sys.path.insert(0, str(Path(__file__).resolve().parent.parent / "test"))
+from harness import Client
 from largest import (
-    CAST, CLIENTS, PLACES, REGISTERED, SOURCES, Client, at_once, counts_of, run, set_up, timed,
-    votes_text,
+    CAST, CLIENTS, PLACES, REGISTERED, SOURCES, at_once, counts_of, run, set_up, timed, votes_text,
 )
 
 CROWDED = PLACES[0]

@@ -1,66 +1,38 @@
 #!/usr/bin/env python3
 """Fills the built server with connections that are left open, as a feed that leaks them would, and
 checks that others can still get in. The server gets few file descriptors, so that it fills quickly.
-
-The test runner sets PROGRAM and PORT.
 """
-import os
 import resource
-import socket
-import subprocess
 import time
 
-PORT = int(os.environ["PORT"])
+from harness import Client, connect, start_server, token
+
 MAX_FILES = 256
 IDLE_SECONDS = 7  # A full listener gives a quiet connection 5 s.
 
 
-def token(client):
-    return f"{client}-0123456789abcdef"
+def limit_files():
+    resource.setrlimit(resource.RLIMIT_NOFILE, (MAX_FILES, MAX_FILES))
 
 
-def start_server():
-    server = subprocess.Popen(
-        [os.environ["PROGRAM"], "--listen", f"127.0.0.1:{PORT}"],
-        env=dict(
-            os.environ,
-            EDITOR_TOKENS=f"eve:{token('eve')}",
-            SOURCE_TOKENS=f"county:{token('county')},wire:{token('wire')}",
-        ),
-        stdout=subprocess.PIPE,
-        preexec_fn=lambda: resource.setrlimit(resource.RLIMIT_NOFILE, (MAX_FILES, MAX_FILES)),
-    )
-    assert server.stdout.readline().startswith(b"listening on"), "the server didn't start"
-    return server
-
-
-def connect(text):
-    stream = socket.create_connection(("127.0.0.1", PORT), timeout=60).makefile("rw")
-    stream.write(text)
+def leak(last_words):
+    stream = connect()
+    stream.write(last_words)
     stream.flush()
-    return stream
-
-
-def sign_in(role, name):
-    stream = connect(f"AUTH {token(name)}\n")
-    reply = stream.readline()
-    assert reply == f"OK {role} {name}\n", reply
     return stream
 
 
 def check_room_after(last_words):
     """Each leaked connection sends last_words, and then nothing."""
-    server = start_server()
+    server = start_server(["county", "wire"], before_start=limit_files)
     try:
-        eve = sign_in("editor", "eve")
-        left_open = [connect(last_words) for _ in range(MAX_FILES)]
+        eve = Client("eve")
+        left_open = [leak(last_words) for _ in range(MAX_FILES)]
         time.sleep(IDLE_SECONDS)
-        left_open += [sign_in("editor", "eve"), sign_in("source", "county")]
+        left_open += [Client("eve"), Client("county")]
 
         # The editor who has been quiet for the longest still has her connection.
-        eve.write("SOURCES\n")
-        eve.flush()
-        assert eve.readline() == "OK 0\n"
+        assert eve.send("SOURCES") == "OK 0"
     finally:
         server.kill()
         server.wait()

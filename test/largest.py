@@ -3,16 +3,12 @@
 sources, all with the longest names. Then kills it, and checks that the totals come back. It does
 that again with a figure of the ballots cast in every precinct. Last, the sources confirm each other's
 count in one precinct, and some replay a long night in another.
-
-The test runner sets PROGRAM and PORT.
 """
-import os
-import socket
-import subprocess
 import time
 from concurrent.futures import ThreadPoolExecutor
 
-PORT = int(os.environ["PORT"])
+from harness import Client, start_server
+
 CLIENTS = 100
 REGISTERED = 100_000_000
 CAST = 99_000_000
@@ -25,47 +21,6 @@ def name(prefix, number):
 PLACES = [f"{name('r', i // 50)}/{name('p', i)}" for i in range(50_000)]
 CANDIDATES = [name("c", i) for i in range(32)]
 SOURCES = [name("s", i) for i in range(1_000)]
-
-
-def token(client):
-    return f"{client}-0123456789abcdef"
-
-
-def start_server():
-    environment = dict(
-        os.environ,
-        EDITOR_TOKENS=f"eve:{token('eve')}",
-        SOURCE_TOKENS=",".join(f"{source}:{token(source)}" for source in SOURCES),
-    )
-    with open("server.log", "a") as log:
-        server = subprocess.Popen(
-            [os.environ["PROGRAM"], "--listen", f"127.0.0.1:{PORT}"],
-            env=environment, stdout=subprocess.PIPE, stderr=log,
-        )
-    assert server.stdout.readline().startswith(b"listening on"), "the server didn't start"
-    return server
-
-
-class Client:
-    def __init__(self, who):
-        self.stream = socket.create_connection(("127.0.0.1", PORT), timeout=60).makefile("rw")
-        assert self.send(f"AUTH {token(who)}").startswith("OK ")
-
-    def send(self, request):
-        self.stream.write(request + "\n")
-        self.stream.flush()
-        return self.stream.readline().rstrip("\n")
-
-    def listing(self, command):
-        """Returns every line of a listing, from all of its pages."""
-        lines, request = [], command
-        while True:
-            header = self.send(request).split()
-            assert header[0] == "OK", header
-            lines += [self.stream.readline().rstrip("\n") for _ in range(int(header[1]))]
-            if header[2:] != ["more"]:
-                return lines
-            request = f"{command} {lines[-1].split()[0]}"
 
 
 def timed(label, work):
@@ -157,11 +112,11 @@ def check_total(editor, ruled_out=0):
 def restart(server):
     server.kill()
     server.wait()
-    return timed("restart", start_server)
+    return timed("restart", lambda: start_server(SOURCES))
 
 
 def run(afterward=lambda: None):
-    server = start_server()
+    server = start_server(SOURCES)
     try:
         timed("setting up", lambda: at_once(set_up))
         eve = Client("eve")
