@@ -34,21 +34,34 @@ fn send(connection: Str, request: Str) -> Text {
   write_bytes(connection, "{request}\n", 10s).bytes().utf8_lossy().trim_end()
 }
 
+// Sends Eve's commands, which all have to succeed.
+fn run_commands(lines: [Str]) {
+  for line in lines { expect send("eve", line) == "OK" }
+}
+
 const opening: List<Text> = ["PRECINCT north/1 500", "RANK county 1", "RANK wire 2", "OPEN ann bob"]
 
 // Opens the count, with the editor Eve and both sources signed in.
 fn open_desk() {
   for name in ["eve", "county", "wire"] { sign_in(name) }
 
-  for request in opening { expect send("eve", request) == "OK" }
+  run_commands(opening)
+}
+
+// Kills the server that `open_desk` set up, and starts it again with the same clients.
+fn kill_and_sign_in_again() {
+  for name in ["eve", "county", "wire"] { close(name) }
+
+  kill()
+  start([])
+  for name in ["eve", "county", "wire"] { sign_in(name) }
 }
 
 // The same, but with room for 1,000 voters, and with a typo from Rita as the first report.
 fn open_desk_with_typo() {
   open_desk()
   sign_in("rita")
-  for command in ["PRECINCT north/1 1000", "RANK rita 3"] { expect send("eve", command) == "OK" }
-
+  run_commands(["PRECINCT north/1 1000", "RANK rita 3"])
   expect send("rita", "REPORT north/1 ann=100 bob=600") == "OK 1 accepted"
 }
 
@@ -130,8 +143,7 @@ test "each of an editor's commands survives a power failure that comes right aft
     open_desk()
     expect send("county", "REPORT north/1 ann=30 bob=20") == "OK 1 accepted"
     command_count = each(1..=every_command.size)
-    for command in every_command[..command_count - 1] { expect send("eve", command) == "OK" }
-
+    run_commands(every_command[..command_count - 1])
     before = read_desk()
     expect send("eve", every_command[command_count - 1]) == "OK"
     power_loss()
@@ -216,8 +228,7 @@ test "a feed that replays its night leaves no dispute, even after a power failur
 test "a replay doesn't get a mended typo counted, even after a crash" {
   with_server(() => {
     open_desk()
-    for command in ["PRECINCT north/1 1400", "TRUST county"] { expect send("eve", command) == "OK" }
-
+    run_commands(["PRECINCT north/1 1400", "TRUST county"])
     expect send("county", "REPORT north/1 ann=100 bob=50") == "OK 1 accepted"
     expect send("county", "REPORT north/1 ann=520 bob=830") == "OK 2 held:swapped"
     expect send("county", "REPORT north/1 ann=520 bob=380") == "OK 3 accepted"
@@ -249,10 +260,7 @@ test "a dropped precinct's rejections and ids survive a power failure" {
   with_server(() => {
     open_desk()
     expect send("wire", "REPORT north/1 ann=60 bob=40") == "OK 1 accepted"
-    for command in ["PRECINCT south/1 300", "REJECT north/1 1", "DROP north/1"] {
-      expect send("eve", command) == "OK"
-    }
-
+    run_commands(["PRECINCT south/1 300", "REJECT north/1 1", "DROP north/1"])
     expect send("eve", "SHOW north/1").starts_with("ERR missing ")
     expect send("wire", "REPORT north/1 ann=60 bob=40").starts_with("ERR missing ")
     expect send("eve", "TOTAL")
@@ -270,13 +278,48 @@ test "a dropped precinct's rejections and ids survive a power failure" {
   })
 }
 
+test "an old figure is remembered through DROP and a crash, and forgotten with the candidates" {
+  with_server(() => {
+    open_desk()
+    run_commands(["PRECINCT north/1 1000", "TRUST county"])
+    expect send("county", "CAST north/1 550") == "OK 1 accepted"
+    expect send("county", "CAST north/1 600") == "OK 2 accepted"
+    run_commands(["REJECT north/1 2", "DROP north/1"])
+
+    kill_and_sign_in_again()
+    run_commands(["PRECINCT north/1 1000"])
+    expect send("county", "CAST north/1 550") == "OK 3 held:resent"
+    run_commands(["REJECT north/1 3", "DROP north/1", "OPEN ann cy", "OPEN ann bob"])
+
+    kill_and_sign_in_again()
+    run_commands(["PRECINCT north/1 1000"])
+    expect send("county", "CAST north/1 550") == "OK 4 accepted"
+    expect send("eve", "SHOW north/1").lines()[2..]
+      == ["4 source=county rank=1 status=accepted cast=550"]
+  })
+}
+
+test "after a crash, the desk remembers just the counts since the candidates last changed" {
+  with_server(() => {
+    open_desk()
+    run_commands(["PRECINCT north/1 1000", "TRUST county"])
+    expect send("county", "REPORT north/1 ann=60 bob=40") == "OK 1 accepted"
+    expect send("county", "REPORT north/1 ann=70 bob=45") == "OK 2 accepted"
+    run_commands(["REJECT north/1 2", "DROP north/1", "OPEN ann cy", "OPEN ann bob"])
+    run_commands(["PRECINCT north/1 1000"])
+    expect send("county", "REPORT north/1 ann=100 bob=50") == "OK 3 accepted"
+    expect send("county", "REPORT north/1 ann=200 bob=90") == "OK 4 accepted"
+
+    kill_and_sign_in_again()
+    expect send("county", "REPORT north/1 ann=100 bob=50") == "OK 5 held:resent"
+    expect send("county", "REPORT north/1 ann=60 bob=40") == "OK 6 held:decrease"
+  })
+}
+
 test "a call that rests on figures survives a crash" {
   with_server(() => {
     open_desk()
-    for command in ["PRECINCT north/1 1000", "PRECINCT south/1 300", "TRUST county"] {
-      expect send("eve", command) == "OK"
-    }
-
+    run_commands(["PRECINCT north/1 1000", "PRECINCT south/1 300", "TRUST county"])
     expect send("wire", "TRUST wire").starts_with("ERR denied ")
     expect send("wire", "CAST north/1 600").starts_with("ERR untrusted ")
     expect send("county", "REPORT north/1 ann=400 bob=140") == "OK 1 accepted"

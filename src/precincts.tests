@@ -701,3 +701,67 @@ test "a raised registration holds a low figure even if it's untrusted, or there'
   desk.run(["UNTRUST county", "FINAL north/1 2", "PRECINCT north/1 1900", "PRECINCT north/1 1000"])
   expect desk.statuses() == "1 held:low, 2 final"
 }
+
+test "a count that a rejected one replaced is held if it's sent again, and can be accepted" {
+  var desk = Desk.usual(["TRUST county"])
+  expect desk.report("county", 100, 50) == "OK 1 accepted"
+  expect desk.report("county", 200, 90) == "OK 2 accepted"
+  desk.run(["REJECT north/1 2"])
+  expect desk.line()
+    == "north/1 registered=1000 counted=0 outstanding=1000 dispute=none source=none"
+  expect desk.report("county", 100, 50) == "OK 3 held:resent"
+  desk.run(["ACCEPT north/1 3"])
+  expect desk.line().contains(" counted=150 outstanding=850 dispute=none source=county report=3 ")
+}
+
+test "a count that an editor's decision replaced is held if it's sent again, and can be final" {
+  var desk = Desk.usual(["TRUST county"])
+  expect desk.report("county", 100, 50) == "OK 1 accepted"
+  expect desk.report("county", 200, 90) == "OK 2 accepted"
+  expect desk.report("county", 100, 50) == "OK 3 held:resent"
+  desk.run(["ACCEPT north/1 3"])
+  expect desk.report("county", 200, 90) == "OK 4 held:resent"
+  desk.run(["FINAL north/1 4"])
+  expect desk.statuses() == "4 final"
+  expect desk.ask("TOTAL").contains(
+    " closed=1 disputed=0 counted=290 outstanding=0 at_stake=0 leader=ann lead=110 "
+      + "verdict=out_of_reach "
+  )
+}
+
+test "a count that was resent above registration confirms another source's once that's raised" {
+  var desk = Desk.usual(["TRUST county"])
+  expect desk.report("county", 100, 600) == "OK 1 accepted"
+  expect desk.report("wire", 900, 200) == "OK 2 held:over_registration"
+  expect desk.report("wire", 950, 200) == "OK 3 held:over_registration"
+  expect desk.report("wire", 900, 200) == "OK 4 held:over_registration"
+  desk.run(["PRECINCT north/1 2000"])
+  expect desk.report("county", 900, 200) == "OK 5 accepted"
+  expect desk.statuses() == "4 held:over_registration, 5 accepted"
+  expect desk.line().contains(" counted=1100 outstanding=900 dispute=held source=county report=5 ")
+}
+
+test "a resent figure is held as that under a final report, and a new figure withdraws it" {
+  var desk = Desk.usual(["TRUST county"])
+  expect desk.cast("county", 90) == "OK 1 held:low"
+  expect desk.cast("county", 550) == "OK 2 accepted"
+  expect desk.report("county", 300, 200) == "OK 3 accepted"
+  desk.run(["FINAL north/1 3"])
+  expect desk.cast("county", 90) == "OK 4 held:resent"
+  expect desk.cast("county", 600) == "OK 5 held:after_final"
+  expect desk.cast("county", 550) == "OK 2 accepted"
+  expect desk.statuses() == "2 accepted, 3 final, 5 held:after_final"
+  expect desk.line().contains(" cast=550 counted=500 outstanding=500 dispute=held ")
+}
+
+test "a figure that a raised registration held isn't freed by lowering it, or by resending" {
+  var desk = Desk.usual(["TRUST county"])
+  expect desk.cast("county", 550) == "OK 1 accepted"
+  expect desk.cast("county", 150) == "OK 2 held:decrease"
+  desk.run(["ACCEPT north/1 2", "PRECINCT north/1 1500", "PRECINCT north/1 1000"])
+  expect desk.cast("county", 150) == "OK 2 held:low"
+  expect desk.cast("county", 550) == "OK 3 held:resent"
+  expect desk.statuses() == "2 held:low, 3 held:resent"
+  expect desk.line()
+    == "north/1 registered=1000 counted=0 outstanding=1000 dispute=held source=none"
+}

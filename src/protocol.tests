@@ -1,9 +1,17 @@
 expect parse(" PRECINCT  north/1\t500 ") == :command(:set_precinct(("north", "1"), 500))
 expect parse("") fails :unknown
 expect parse([0xff]) fails :unknown
+expect parse("total") fails :unknown
 expect parse("PRECINCT north/1") fails :args
 expect parse("TRUST") fails :args
 expect parse("UNTRUST county wire") fails :args
+
+test "a request with too few arguments or too many is refused for that" {
+  too_few = ["REPORT", "DROP", "RANK county", "UNRANK", "REOPEN", "SHOW"]
+  no_id = ["ACCEPT north/1", "REJECT north/1", "FINAL north/1"]
+  too_many = ["SOURCES x", "TOTAL a b", "REGIONS a b", "PRECINCTS a b", "DISPUTES a b"]
+  for line in too_few[..] + no_id + too_many { expect parse(line) fails :args }
+}
 
 test "a precinct is a region and a name" {
   place = each("north", "north/", "/1", "North/1", "a/b/c", "a/b=c")
