@@ -177,26 +177,16 @@ pub fn Precinct.file(
     if report.status is :final { @reports.has(report) }
   }
 
-  // A new report gets an id that no other has ever had. Unless it's resent, it's accepted if it's
-  // confirmed or there's no reason to hold it. It replaces just the reports that `is_replaced`
-  // says.
+  // A new report gets an id that no other has ever had, and the status that README.md gives it.
   claim if not (old @reports).any(kept => says(kept, source, kind, counts)) {
     Int(result.id) > old @reports_filed
-      and if is_resent and counts.sum() <= @registered {
-        result.status is :held(:resent)
-      } else if (old self).is_due_confirmation(source, kind, counts, ranking) {
-        result.status is :accepted
-      } else if (old self).due_hold(source, kind, counts, ranking) is some(reason) {
-        result.status == :held(reason)
-      } else {
-        result.status is :accepted
-      }
+      and result.status == (old self).due_status(source, kind, counts, is_resent, ranking)
   }
 
   // No source can confirm its own count. With a reason to hold it, a report is only accepted on the
   // word of another source, which no editor has thrown out.
   claim if not (old @reports).has(result) and result.status is not :held(_) {
-    (old self).due_hold(source, kind, counts, ranking) is none
+    (old self).due_hold(source, kind, counts, is_resent, ranking) is none
       or (old @reports).any(
         other => other.source != source and other.counts == counts and other.status is not :rejected
       )
@@ -215,14 +205,7 @@ pub fn Precinct.file(
     return repeat
   }
 
-  hold: HoldReason? = match kind {
-    _ if is_resent and counts.sum() <= @registered => :resent
-    :count if @is_confirmed(source, counts, ranking) => none
-    :count => @reason_to_hold_count(source, counts, ranking)
-    :figure => @reason_to_hold_figure(source, counts[0])
-  }
-
-  status: Status = if hold is some(reason) { :held(reason) } else { :accepted }
+  status = @status_on_arrival(source, kind, counts, is_resent, ranking)
   proof ids_keep_rising(@reports)
   @reports_filed += 1
   report = Report { id: ReportId(@reports_filed), source, counts, status, kind }
@@ -268,12 +251,63 @@ fn may_withdraw(report: Report, earlier: Report, registered: Registered) -> Bool
     and (report.status is not :held(:resent) or reason is :resent)
 }
 
-// Whether a second source's word clears a new count of being a typo.
-fn Precinct.is_confirmed(self, source: Name, counts: Counts, ranking: Ranking) -> Bool {
-  claim result == @is_due_confirmation(source, :count, counts, ranking)
+// The status that a new report gets. The first line that applies decides it.
+fn Precinct.status_on_arrival(
+  self,
+  source: Name,
+  kind: Kind,
+  counts: Counts,
+  is_resent: Bool,
+  ranking: Ranking,
+) -> Status {
+  require kind is :count or counts.size == 1
 
-  // Every feed sends zeros, and only an editor settles a count above registration.
-  if not (0 < counts.sum() <= @registered) or @final_report() is not none { return false }
+  claim result == @due_status(source, kind, counts, is_resent, ranking)
+
+  // A plain slip in retyping the source's own count, or the chosen one, is always held, unless a
+  // second source confirms it.
+  claim if kind is :count and not @is_due_confirmation(source, kind, counts, is_resent, ranking) {
+    every known in @reports {
+      if stands_for(known, source, :count) or choice.choose(@reports, ranking) == known {
+        if typos.is_with_extra_digit(counts, known.counts)
+            or typos.is_with_two_traded(counts, known.counts) {
+          result is :held(_)
+        }
+      }
+    }
+  }
+
+  // No figure that could be true is accepted with its last digit missing.
+  claim every meant in 0..=@registered {
+    if kind is :figure and counts == [meant / 10] { result is :held(_) }
+  }
+
+  if counts.sum() > @registered { return :held(:over_registration) }
+  if is_resent { return :held(:resent) }
+  if kind is :count and @is_confirmed(source, counts, ranking) { return :accepted }
+  if @is_after_final(kind, counts) { return :held(:after_final) }
+
+  baselines = if kind is :count { @baselines(source, ranking) } else { [] }
+  if baselines.any(known => typos.looks_swapped(counts, known)) { return :held(:swapped) }
+  if @is_decrease(source, kind, counts) { return :held(:decrease) }
+  if baselines.any(known => typos.has_jump(counts, known)) { return :held(:jump) }
+  if kind is :figure and typos.looks_low(counts[0], @registered) { return :held(:low) }
+  :accepted
+}
+
+// Whether it has votes or ballots that the final report lacks.
+fn Precinct.is_after_final(self, kind: Kind, counts: Counts) -> Bool {
+  final = @final_report() else return false
+  match kind {
+    :count => not typos.could_follow(final.counts, counts)
+    :figure => counts.sum() > final.ballots()
+  }
+}
+
+// Whether a second source's word clears a count of being a typo.
+fn Precinct.is_confirmed(self, source: Name, counts: Counts, ranking: Ranking) -> Bool {
+  // Every feed sends zeros.
+  if counts.sum() == 0 or @final_report() is not none { return false }
 
   // This may be part of a replay. If it took the place of the source's latest count, that would
   // come back as a new one, and could be held.
@@ -291,61 +325,16 @@ fn Precinct.is_confirmed(self, source: Name, counts: Counts, ranking: Ranking) -
   })
 }
 
-fn Precinct.reason_to_hold_count(
-  self,
-  source: Name,
-  counts: Counts,
-  ranking: Ranking,
-) -> HoldReason? {
-  claim result == @due_hold(source, :count, counts, ranking)
-
-  // A plain slip in retyping the source's own count, or the chosen one, is always a reason.
-  claim every known in @reports {
-    if stands_for(known, source, :count) or choice.choose(@reports, ranking) == known {
-      if typos.is_with_extra_digit(counts, known.counts)
-          or typos.is_with_two_traded(counts, known.counts) {
-        result is not none
-      }
-    }
-  }
-
-  if counts.sum() > @registered { return :over_registration }
-  if @final_report() is some(final) and not typos.could_follow(final.counts, counts) {
-    return :after_final
-  }
-
+// The counts that a new one is compared with for typos: its source's own, and the chosen one.
+fn Precinct.baselines(self, source: Name, ranking: Ranking) -> List<Counts> {
   own = @own_report(source, :count)
   chosen = choice.choose(@reports, ranking)
-  spec best = chosen
-  baselines = [own?.counts, chosen?.counts].filter_map(known => known)
-  prove every kept in @reports {
-    if stands_for(kept, source, :count) { own == kept }
-  }
-
-  prove if own is some(known) { baselines.has(known.counts) }
-  prove if best is some(known) { baselines.has(known.counts) }
-  prove every known in baselines { own?.counts == known or best?.counts == known }
-  if baselines.any(known => typos.looks_swapped(counts, known)) { return :swapped }
-
-  // Another source may just be behind, but no source's own count should fall.
-  if own is some(earlier) and not typos.could_follow(counts, earlier.counts) { return :decrease }
-  if baselines.any(known => typos.has_jump(counts, known)) { return :jump }
-  none
+  [own?.counts, chosen?.counts].filter_map(known => known)
 }
 
-fn Precinct.reason_to_hold_figure(self, source: Name, cast: Votes) -> HoldReason? {
-  claim result == @due_figure_hold(source, cast)
-
-  // No figure that could be true is accepted with its last digit missing.
-  claim every meant in 0..=@registered {
-    if cast == meant / 10 { result is not none }
-  }
-
-  if cast > @registered { return :over_registration }
-  if @final_report() is some(final) and cast > final.ballots() { return :after_final }
-  if @own_report(source, :figure) is some(earlier) and cast < earlier.ballots() { return :decrease }
-  if typos.looks_low(cast, @registered) { return :low }
-  none
+// Another source may just be behind, but no source's own numbers should fall.
+fn Precinct.is_decrease(self, source: Name, kind: Kind, counts: Counts) -> Bool {
+  @own_report(source, kind) is some(earlier) and not typos.could_follow(counts, earlier.counts)
 }
 
 // Nothing calls this. It's a proof that a source can replay its earlier counts or figures, ending
@@ -392,16 +381,17 @@ pub proof fn figures_sway_no_count(
   other_ranking: Ranking,
   source: Name,
   counts: Counts,
+  is_resent: Bool,
 ) {
   require first.registered == second.registered
   require has_same_counts(first.reports, second.reports)
   require every name: Name { ranking.rank_of(name) == other_ranking.rank_of(name) }
 
   claim choice.choose(first.reports, ranking) == choice.choose(second.reports, other_ranking)
-  claim first.due_hold(source, :count, counts, ranking)
-    == second.due_hold(source, :count, counts, other_ranking)
-  claim first.is_due_confirmation(source, :count, counts, ranking)
-    == second.is_due_confirmation(source, :count, counts, other_ranking)
+  claim first.due_hold(source, :count, counts, is_resent, ranking)
+    == second.due_hold(source, :count, counts, is_resent, other_ranking)
+  claim first.is_due_confirmation(source, :count, counts, is_resent, ranking)
+    == second.is_due_confirmation(source, :count, counts, is_resent, other_ranking)
 
   ids_keep_rising(first.reports)
   ids_keep_rising(second.reports)
@@ -582,16 +572,32 @@ spec fn Precinct.is_after_promoting(self, was: Precinct, promoted: Report, statu
     })
 }
 
-// README.md's tables of reasons to hold a report that isn't resent, in their order.
+// What README.md says under "Holding".
+spec fn Precinct.due_status(
+  self,
+  source: Name,
+  kind: Kind,
+  counts: Counts,
+  is_resent: Bool,
+  ranking: Ranking,
+) -> Status {
+  if @is_due_confirmation(source, kind, counts, is_resent, ranking) { return :accepted }
+  reason = @due_hold(source, kind, counts, is_resent, ranking) else return :accepted
+  :held(reason)
+}
+
+// README.md's two tables of reasons to hold a report, in their order.
 spec fn Precinct.due_hold(
   self,
   source: Name,
   kind: Kind,
   counts: Counts,
+  is_resent: Bool,
   ranking: Ranking,
 ) -> HoldReason? {
-  if kind is :figure { return @due_figure_hold(source, counts.sum()) }
+  if kind is :figure { return @due_figure_hold(source, counts.sum(), is_resent) }
   if counts.sum() > @registered { return :over_registration }
+  if is_resent { return :resent }
   if @reports.any(
     known => known.status is :final and typos.has_more_for_someone(counts, known.counts)
   ) {
@@ -614,8 +620,9 @@ spec fn Precinct.due_hold(
   none
 }
 
-spec fn Precinct.due_figure_hold(self, source: Name, cast: Int) -> HoldReason? {
+spec fn Precinct.due_figure_hold(self, source: Name, cast: Int, is_resent: Bool) -> HoldReason? {
   if cast > @registered { return :over_registration }
+  if is_resent { return :resent }
   if @reports.any(known => known.status is :final and cast > known.counts.sum()) {
     return :after_final
   }
@@ -633,9 +640,11 @@ spec fn Precinct.is_due_confirmation(
   source: Name,
   kind: Kind,
   counts: Counts,
+  is_resent: Bool,
   ranking: Ranking,
 ) -> Bool {
   kind is :count
+    and not is_resent
     and @reports.any(known => vouches_for(known, source, counts, ranking))
     and counts.sum() > 0
     and counts.sum() <= @registered
