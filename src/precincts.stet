@@ -201,54 +201,53 @@ pub fn Precinct.file(
   // Feeds repeat themselves and clients retry, so a repeat isn't filed again.
   if @reports.find_where(kept => kept.is_from(source, kind) and kept.counts == counts) is some(at) {
     repeat = copy @reports[at]
-    if repeat.stands() { @withdraw_replayed(repeat) }
+    @make_way_for(repeat, is_repeat: true)
     return repeat
   }
 
   status = @status_on_arrival(source, kind, counts, is_resent, ranking)
-  proof ids_keep_rising(@reports)
   @reports_filed += 1
   report = Report { id: ReportId(@reports_filed), source, counts, status, kind }
 
-  @reports.retain(kept => not replaces(report, kept, @registered))
-  prove ids_rise(@reports)
+  @make_way_for(report, is_repeat: false)
   @reports.push(report)
   report
 }
 
-// A source that's back at the count that stands has finished any replay of its earlier ones. But
-// that repeat may only be a late retry, so a hold that gives someone more votes stays, unless it's
-// known to be old.
-fn Precinct.withdraw_replayed(edit self, repeat: Report) {
+fn Precinct.make_way_for(edit self, report: Report, is_repeat: Bool) {
   proof ids_keep_rising(@reports)
-  @reports.retain(kept => {
-    not (may_withdraw(repeat, kept, @registered)
-      and (kept.status is :held(:resent) or typos.could_follow(repeat.counts, kept.counts)))
-  })
-
+  @reports.retain(kept => not removes(report, is_repeat, kept, @registered))
   prove ids_rise(@reports)
 }
 
-// Whether a new report takes the place of an earlier one.
-fn replaces(report: Report, earlier: Report, registered: Registered) -> Bool {
+// Whether a report that has just arrived, for the first time or as a repeat, replaces or withdraws
+// an earlier one. The first line that applies decides it.
+fn removes(report: Report, is_repeat: Bool, earlier: Report, registered: Registered) -> Bool {
   if not earlier.is_from(report.source, report.kind) { return false }
+  if is_repeat and not report.stands() { return false }
   match earlier.status {
-    // The source's last good count stays in place until there's a better one.
-    :accepted | :final => report.stands()
-    :held(_) => report.ballots() > registered or may_withdraw(report, earlier, registered)
-    :rejected => false
-  }
-}
+    :final | :rejected => false
 
-// A source may take back a likely typo, but only an editor settles a count above registration. A
-// feed sends zeros whenever it restarts, so those aren't a correction, and nor is an old report.
-fn may_withdraw(report: Report, earlier: Report, registered: Registered) -> Bool {
-  earlier.is_from(report.source, report.kind)
-    and earlier.status is :held(reason)
-    and reason is not :over_registration
-    and earlier.ballots() <= registered
-    and report.ballots() > 0
-    and (report.status is not :held(:resent) or reason is :resent)
+    // The source's last good report stays in place until there's a better one.
+    :accepted => not is_repeat and report.stands()
+
+    // Only an editor settles a report above registration, so only another can take its place.
+    :held(reason) if reason is :over_registration or earlier.ballots() > registered =>
+      report.ballots() > registered
+
+    // A feed sends zeros whenever it restarts, so those aren't a correction.
+    :held(_) if report.ballots() == 0 => false
+
+    // It's known to be old, so nothing is lost with it.
+    :held(:resent) => true
+
+    // A source that's back at the report that stands has finished any replay of its earlier ones.
+    // But the repeat may only be a late retry, so a hold that gives someone more votes stays.
+    :held(_) if is_repeat => typos.could_follow(report.counts, earlier.counts)
+
+    // A source may mend a likely typo, but not with an old report.
+    :held(_) => report.status is not :held(:resent)
+  }
 }
 
 // The status that a new report gets. The first line that applies decides it.
