@@ -179,10 +179,10 @@ spec fn is_in_order(command: Command, precinct: Precinct) -> Bool {
       reports.all(report => report.status is not :final or report.counts.sum() <= registered)
     :drop(_) => reports.all(report => report.status is :rejected)
     :accept(_, id) => precinct.report_with(id) is some(report)
-      and (report.status is :accepted | :final or precinct.has_room_for(report))
+      and (report.status is :accepted | :final or precinct.may_promote(report))
     :mark_final(_, id) => precinct.report_with(id) is some(report)
       and report.kind is :count
-      and (report.status is :final or precinct.has_room_for(report))
+      and (report.status is :final or precinct.may_promote(report))
     :reject(_, id) => precinct.report_with(id) is not none
     :reopen(_) | :open(_) | :rank(_, _) | :unrank(_) | :trust(_) | :untrust(_) => true
   }

@@ -77,7 +77,7 @@ pub fn Precinct.set_registered(edit self, registered: Registered) {
   claim @registered == if succeeds { registered } else { old @registered }
   claim @reports.size == (old @reports).size
   claim every at, was in old @reports {
-    if succeeds and is_countable(was) and was.counts.sum() > registered {
+    if succeeds and is_accepted_or_final(was) and was.counts.sum() > registered {
       is_restated(@reports[at], was, :held(:over_registration))
     } else if succeeds
         and was.kind is :figure
@@ -409,8 +409,8 @@ pub proof fn only_what_stands_is_chosen(first: Precinct, second: Precinct, ranki
 
 pub fn Precinct.accept(edit self, id: ReportId) {
   claim if (old self).has_figure(id) { has_same_counts(@reports, old @reports) }
-  claim if (old self).report_with(id) is some(report) and not is_countable(report) {
-    succeeds == (old self).has_room_for(report)
+  claim if (old self).report_with(id) is some(report) and not is_accepted_or_final(report) {
+    succeeds == (old self).may_promote(report)
       and if succeeds { @is_after_promoting(old self, report, :accepted) } else { self == old self }
   } else {
     succeeds == ((old self).report_with(id) is not none) and self == old self
@@ -421,7 +421,7 @@ pub fn Precinct.accept(edit self, id: ReportId) {
 
 pub fn Precinct.mark_final(edit self, id: ReportId) {
   claim if (old self).report_with(id) is some(report) and report.status is not :final {
-    succeeds == (report.kind is :count and (old self).has_room_for(report))
+    succeeds == (report.kind is :count and (old self).may_promote(report))
       and if succeeds { @is_after_promoting(old self, report, :final) } else { self == old self }
   } else {
     succeeds == ((old self).report_with(id) is not none) and self == old self
@@ -484,14 +484,14 @@ fn Precinct.position_of(self, id: ReportId) -> Int {
 
 // ## Terms for claims
 
-spec fn is_countable(report: Report) -> Bool { report.status is :accepted | :final }
+spec fn is_accepted_or_final(report: Report) -> Bool { report.status is :accepted | :final }
 
 spec fn says(report: Report, source: Name, kind: Kind, counts: Counts) -> Bool {
   report.source == source and report.kind == kind and report.counts == counts
 }
 
 spec fn stands_for(report: Report, source: Name, kind: Kind) -> Bool {
-  report.source == source and report.kind == kind and is_countable(report)
+  report.source == source and report.kind == kind and is_accepted_or_final(report)
 }
 
 // Whether both are one source's counts, or both its figures.
@@ -507,8 +507,8 @@ pub spec fn has_same_counts(reports: [Report], others: [Report]) -> Bool {
 
 // Whether the lists differ only in reports that are held or rejected.
 pub spec fn has_same_standing(reports: [Report], others: [Report]) -> Bool {
-  reports.all(report => not is_countable(report) or others.has(report))
-    and others.all(report => not is_countable(report) or reports.has(report))
+  reports.all(report => not is_accepted_or_final(report) or others.has(report))
+    and others.all(report => not is_accepted_or_final(report) or reports.has(report))
 }
 
 // Whether the report was held for being above registration, or is held and is above it now.
@@ -528,7 +528,7 @@ spec fn is_replaced(was: Report, filed: Report, registered: Int) -> Bool {
 
 // What README.md says that a repeat withdraws.
 spec fn is_withdrawn(was: Report, repeated: Report, registered: Int) -> Bool {
-  is_countable(repeated)
+  is_accepted_or_final(repeated)
     and repeated.counts.sum() > 0
     and is_alike(was, repeated)
     and was.status is :held(_)
@@ -550,8 +550,9 @@ pub spec fn Precinct.has_figure(self, id: ReportId) -> Bool {
   @report_with(id) is some(report) and report.kind is :figure
 }
 
-// Whether an editor may make this report count.
-pub spec fn Precinct.has_room_for(self, report: Report) -> Bool {
+// Whether an editor may make this report stand. It has to be within registration, with no final
+// report in the precinct, and no later one of its own source and kind to discard.
+pub spec fn Precinct.may_promote(self, report: Report) -> Bool {
   report.counts.sum() <= @registered
     and @reports.all(other => other.status is not :final)
     and every other in @reports {

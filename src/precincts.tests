@@ -1,4 +1,4 @@
-import ./desk { Desk }
+import ./desk { Desk, sources }
 
 test "a count above registration is held, and the source's last good count stays" {
   var desk = Desk.usual()
@@ -107,11 +107,12 @@ test "zeros withdraw nothing when they're held themselves" {
   expect desk.statuses() == "1 accepted, 2 held:jump, 3 held:decrease"
 }
 
-test "a repeat gets the same answer and changes nothing" {
+test "a repeat gets the same answer, and isn't filed again" {
   var desk = Desk.usual()
   for _ in 0..2 {
     expect desk.report("county", 60, 40) == "OK 1 accepted"
     expect desk.report("county", 6_000, 40) == "OK 2 held:over_registration"
+    expect desk.statuses() == "1 accepted, 2 held:over_registration"
   }
 }
 
@@ -364,7 +365,7 @@ test "a count that falls for one candidate is confirmed if it rises for another"
   expect desk.statuses() == "2 accepted, 4 accepted"
 }
 
-test "a source that's behind doesn't confirm a replayed count, so the replay leaves no dispute" {
+test "a replayed count is resent even if a source that's behind has it, and leaves no dispute" {
   var desk = Desk.usual(["RANK rita 3"])
   _ = desk.report("rita", 20, 20)
   for (ann, bob) in [(20, 20), (60, 30), (150, 35)] { _ = desk.report("wire", ann, bob) }
@@ -396,7 +397,18 @@ test "a count that only lowers its source's isn't confirmed, even if the desk ne
   expect desk.ask("DISPUTES") == "OK 0"
 }
 
-test "two feeds that replay in step don't confirm each other" {
+test "two feeds in step don't confirm each other's older counts, which the desk never got" {
+  var desk = Desk.usual()
+  for source in sources[..2] { _ = desk.report(source, 300, 200) }
+
+  for (ann, bob) in [(0, 0), (60, 40), (120, 90)] {
+    for source in sources[..2] {
+      expect desk.report(source, ann, bob).ends_with(" held:decrease")
+    }
+  }
+}
+
+test "two feeds that replay their nights in step are left with just their latest counts" {
   var desk = Desk.usual()
   for _ in 0..2 {
     for (ann, bob) in [(0, 0), (60, 40), (120, 90), (300, 200)] {
