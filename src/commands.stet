@@ -2,7 +2,7 @@
 // is refused, so none has to undo its earlier edits.
 import ./precincts { Precinct }
 import ./protocol { Command }
-import ./reports { Kind, Report, Submission }
+import ./reports { Kind, Report, Submission, has_same_counts }
 import ./state { State }
 import ./values { Counts, Name, Place }
 
@@ -93,7 +93,7 @@ pub fn run(edit state: State, command: Command) {
   // A decision about a figure leaves every count as it was.
   claim if command is :accept(place, id) | :reject(place, id) | :mark_final(place, id) {
     if (old state).precincts.row(place) is some(was) and was.has_figure(id) {
-      precincts.has_same_counts(reports_at(state, place), was.reports)
+      has_same_counts(reports_at(state, place), was.reports)
     }
   } by {
     cases command

@@ -1,11 +1,15 @@
 // One precinct's reports, and the rules for changing them. Other modules can't write its fields.
 import server/store
 import ./choice
+import ./holds
 import ./ranks { Ranking }
 import ./rejection { Rejection }
-import ./reports { HoldReason, Kind, Report, ReportId, Status }
+import ./reports {
+  Kind, Report, ReportId, Status, has_same_counts, has_same_standing, is_accepted_or_final,
+  is_alike, is_held_above, is_restated, says, stands_for,
+}
 import ./typos
-import ./values { Counts, Name, Registered, Votes }
+import ./values { Counts, Name, Registered }
 
 // Rejected reports are kept, so that a feed can't undo a rejection by repeating itself.
 pub type Precinct {
@@ -60,12 +64,12 @@ pub Precinct is store.Row
 
 pub fn Precinct.new(registered: Registered) -> Precinct { Precinct { registered } }
 
-fn Precinct.final_report(self) -> read Report? {
+pub fn Precinct.final_report(self) -> read Report? {
   @reports.first_where(report => report.status is :final)
 }
 
 // The source's report of this kind that stands.
-fn Precinct.own_report(self, source: Name, kind: Kind) -> read Report? {
+pub fn Precinct.own_report(self, source: Name, kind: Kind) -> read Report? {
   @reports.first_where(report => report.is_from(source, kind) and report.stands())
 }
 
@@ -180,13 +184,13 @@ pub fn Precinct.file(
   // A new report gets an id that no other has ever had, and the status that README.md gives it.
   claim if not (old @reports).any(kept => says(kept, source, kind, counts)) {
     Int(result.id) > old @reports_filed
-      and result.status == (old self).due_status(source, kind, counts, is_resent, ranking)
+      and result.status == holds.due_status(old self, source, kind, counts, is_resent, ranking)
   }
 
   // No source can confirm its own count. With a reason to hold it, a report is only accepted on the
   // word of another source, which no editor has thrown out.
   claim if not (old @reports).has(result) and result.status is not :held(_) {
-    (old self).due_hold(source, kind, counts, is_resent, ranking) is none
+    holds.due_hold(old self, source, kind, counts, is_resent, ranking) is none
       or (old @reports).any(
         other => other.source != source and other.counts == counts and other.status is not :rejected
       )
@@ -205,7 +209,7 @@ pub fn Precinct.file(
     return repeat
   }
 
-  status = @status_on_arrival(source, kind, counts, is_resent, ranking)
+  status = holds.status_on_arrival(self, source, kind, counts, is_resent, ranking)
   @reports_filed += 1
   report = Report { id: ReportId(@reports_filed), source, counts, status, kind }
 
@@ -250,92 +254,6 @@ fn removes(report: Report, is_repeat: Bool, earlier: Report, registered: Registe
   }
 }
 
-// The status that a new report gets. The first line that applies decides it.
-fn Precinct.status_on_arrival(
-  self,
-  source: Name,
-  kind: Kind,
-  counts: Counts,
-  is_resent: Bool,
-  ranking: Ranking,
-) -> Status {
-  require kind is :count or counts.size == 1
-
-  claim result == @due_status(source, kind, counts, is_resent, ranking)
-
-  // A plain slip in retyping the source's own count, or the chosen one, is always held, unless a
-  // second source confirms it.
-  claim if kind is :count and not @is_due_confirmation(source, kind, counts, is_resent, ranking) {
-    every known in @reports {
-      if stands_for(known, source, :count) or choice.choose(@reports, ranking) == known {
-        if typos.is_with_extra_digit(counts, known.counts)
-            or typos.is_with_two_traded(counts, known.counts) {
-          result is :held(_)
-        }
-      }
-    }
-  }
-
-  // No figure that could be true is accepted with its last digit missing.
-  claim every meant in 0..=@registered {
-    if kind is :figure and counts == [meant / 10] { result is :held(_) }
-  }
-
-  if counts.sum() > @registered { return :held(:over_registration) }
-  if is_resent { return :held(:resent) }
-  if kind is :count and @is_confirmed(source, counts, ranking) { return :accepted }
-  if @is_after_final(kind, counts) { return :held(:after_final) }
-
-  baselines = if kind is :count { @baselines(source, ranking) } else { [] }
-  if baselines.any(known => typos.looks_swapped(counts, known)) { return :held(:swapped) }
-  if @is_decrease(source, kind, counts) { return :held(:decrease) }
-  if baselines.any(known => typos.has_jump(counts, known)) { return :held(:jump) }
-  if kind is :figure and typos.looks_low(counts[0], @registered) { return :held(:low) }
-  :accepted
-}
-
-// Whether it has votes or ballots that the final report lacks.
-fn Precinct.is_after_final(self, kind: Kind, counts: Counts) -> Bool {
-  final = @final_report() else return false
-  match kind {
-    :count => not typos.could_follow(final.counts, counts)
-    :figure => counts.sum() > final.ballots()
-  }
-}
-
-// Whether a second source's word clears a count of being a typo.
-fn Precinct.is_confirmed(self, source: Name, counts: Counts, ranking: Ranking) -> Bool {
-  // Every feed sends zeros.
-  if counts.sum() == 0 or @final_report() is not none { return false }
-
-  // This may be part of a replay. If it took the place of the source's latest count, that would
-  // come back as a new one, and could be held.
-  if @own_report(source, :count) is some(latest) and typos.could_follow(latest.counts, counts) {
-    return false
-  }
-
-  @reports.any(other => {
-    other.kind is :count
-      and other.counts == counts
-      and other.source != source
-      and other.status is :accepted | :held(_)
-      and other.status is not :held(:resent)
-      and ranking.rank_of(other.source) is not none
-  })
-}
-
-// The counts that a new one is compared with for typos: its source's own, and the chosen one.
-fn Precinct.baselines(self, source: Name, ranking: Ranking) -> List<Counts> {
-  own = @own_report(source, :count)
-  chosen = choice.choose(@reports, ranking)
-  [own?.counts, chosen?.counts].filter_map(known => known)
-}
-
-// Another source may just be behind, but no source's own numbers should fall.
-fn Precinct.is_decrease(self, source: Name, kind: Kind, counts: Counts) -> Bool {
-  @own_report(source, kind) is some(earlier) and not typos.could_follow(counts, earlier.counts)
-}
-
 // Nothing calls this. It's a proof that a source can replay its earlier counts or figures, ending
 // with the one that stands, and leave no new dispute: no report is added or altered, and only holds
 // are removed. Each of `earlier` says whether it's resent, since the desk may not remember them
@@ -369,31 +287,6 @@ pub fn Precinct.replay(edit self, earlier: [(Counts, Bool)], latest: Report, ran
   }
 
   _ = @file(latest.source, latest.kind, latest.counts, is_resent: false, ranking)
-}
-
-// Which count is chosen, and whether a new one is held, depend on neither the figures nor who's
-// trusted.
-pub proof fn figures_sway_no_count(
-  first: Precinct,
-  second: Precinct,
-  ranking: Ranking,
-  other_ranking: Ranking,
-  source: Name,
-  counts: Counts,
-  is_resent: Bool,
-) {
-  require first.registered == second.registered
-  require has_same_counts(first.reports, second.reports)
-  require every name: Name { ranking.rank_of(name) == other_ranking.rank_of(name) }
-
-  claim choice.choose(first.reports, ranking) == choice.choose(second.reports, other_ranking)
-  claim first.due_hold(source, :count, counts, is_resent, ranking)
-    == second.due_hold(source, :count, counts, is_resent, other_ranking)
-  claim first.is_due_confirmation(source, :count, counts, is_resent, ranking)
-    == second.is_due_confirmation(source, :count, counts, is_resent, other_ranking)
-
-  ids_keep_rising(first.reports)
-  ids_keep_rising(second.reports)
 }
 
 pub proof fn only_what_stands_is_chosen(first: Precinct, second: Precinct, ranking: Ranking) {
@@ -484,39 +377,6 @@ fn Precinct.position_of(self, id: ReportId) -> Int {
 
 // ## Terms for claims
 
-spec fn is_accepted_or_final(report: Report) -> Bool { report.status is :accepted | :final }
-
-spec fn says(report: Report, source: Name, kind: Kind, counts: Counts) -> Bool {
-  report.source == source and report.kind == kind and report.counts == counts
-}
-
-spec fn stands_for(report: Report, source: Name, kind: Kind) -> Bool {
-  report.source == source and report.kind == kind and is_accepted_or_final(report)
-}
-
-// Whether both are one source's counts, or both its figures.
-spec fn is_alike(report: Report, other: Report) -> Bool {
-  report.source == other.source and report.kind == other.kind
-}
-
-// Whether the lists differ only in their figures.
-pub spec fn has_same_counts(reports: [Report], others: [Report]) -> Bool {
-  reports.all(report => report.kind is :figure or others.has(report))
-    and others.all(report => report.kind is :figure or reports.has(report))
-}
-
-// Whether the lists differ only in reports that are held or rejected.
-pub spec fn has_same_standing(reports: [Report], others: [Report]) -> Bool {
-  reports.all(report => not is_accepted_or_final(report) or others.has(report))
-    and others.all(report => not is_accepted_or_final(report) or reports.has(report))
-}
-
-// Whether the report was held for being above registration, or is held and is above it now.
-spec fn is_held_above(report: Report, registered: Int) -> Bool {
-  report.status is :held(reason)
-    and (reason is :over_registration or report.counts.sum() > registered)
-}
-
 // What README.md says that a new report replaces.
 spec fn is_replaced(was: Report, filed: Report, registered: Int) -> Bool {
   if not is_alike(was, filed) { return false }
@@ -535,11 +395,6 @@ spec fn is_withdrawn(was: Report, repeated: Report, registered: Int) -> Bool {
     and not is_held_above(was, registered)
     and (was.status is :held(:resent)
       or not typos.has_more_for_someone(was.counts, repeated.counts))
-}
-
-// Whether `report` is `was` with this status.
-spec fn is_restated(report: Report, was: Report, status: Status) -> Bool {
-  report == Report { ..was, status }
 }
 
 pub spec fn Precinct.report_with(self, id: ReportId) -> Report? {
@@ -572,105 +427,14 @@ spec fn Precinct.is_after_promoting(self, was: Precinct, promoted: Report, statu
     })
 }
 
-// What README.md says under "Holding".
-spec fn Precinct.due_status(
-  self,
-  source: Name,
-  kind: Kind,
-  counts: Counts,
-  is_resent: Bool,
-  ranking: Ranking,
-) -> Status {
-  if @is_due_confirmation(source, kind, counts, is_resent, ranking) { return :accepted }
-  reason = @due_hold(source, kind, counts, is_resent, ranking) else return :accepted
-  :held(reason)
-}
-
-// README.md's two tables of reasons to hold a report, in their order.
-spec fn Precinct.due_hold(
-  self,
-  source: Name,
-  kind: Kind,
-  counts: Counts,
-  is_resent: Bool,
-  ranking: Ranking,
-) -> HoldReason? {
-  if kind is :figure { return @due_figure_hold(source, counts.sum(), is_resent) }
-  if counts.sum() > @registered { return :over_registration }
-  if is_resent { return :resent }
-  if @reports.any(
-    known => known.status is :final and typos.has_more_for_someone(counts, known.counts)
-  ) {
-    return :after_final
-  }
-
-  chosen = choice.choose(@reports, ranking)
-  own = @reports.first_where(known => stands_for(known, source, :count))
-  if (own is some(known) and typos.seems_swapped(counts, known.counts))
-      or (chosen is some(known) and typos.seems_swapped(counts, known.counts)) {
-    return :swapped
-  }
-
-  if own is some(known) and typos.has_more_for_someone(known.counts, counts) { return :decrease }
-  if (own is some(known) and typos.seems_to_jump(counts, known.counts))
-      or (chosen is some(known) and typos.seems_to_jump(counts, known.counts)) {
-    return :jump
-  }
-
-  none
-}
-
-spec fn Precinct.due_figure_hold(self, source: Name, cast: Int, is_resent: Bool) -> HoldReason? {
-  if cast > @registered { return :over_registration }
-  if is_resent { return :resent }
-  if @reports.any(known => known.status is :final and cast > known.counts.sum()) {
-    return :after_final
-  }
-
-  if @reports.any(known => stands_for(known, source, :figure) and cast < known.counts.sum()) {
-    return :decrease
-  }
-
-  if 10 * cast <= @registered { :low } else { none }
-}
-
-// What README.md says under "Confirming".
-spec fn Precinct.is_due_confirmation(
-  self,
-  source: Name,
-  kind: Kind,
-  counts: Counts,
-  is_resent: Bool,
-  ranking: Ranking,
-) -> Bool {
-  kind is :count
-    and not is_resent
-    and @reports.any(known => vouches_for(known, source, counts, ranking))
-    and counts.sum() > 0
-    and counts.sum() <= @registered
-    and @reports.all(known => known.status is not :final)
-    and every known in @reports {
-      if stands_for(known, source, :count) { typos.has_more_for_someone(counts, known.counts) }
-    }
-}
-
-// Whether it's another ranked source's count, accepted or held but not as resent, with the same
-// votes.
-spec fn vouches_for(report: Report, source: Name, counts: Counts, ranking: Ranking) -> Bool {
-  report.source != source
-    and ranking.rank_of(report.source) is not none
-    and says(report, report.source, :count, counts)
-    and (report.status is :accepted or (report.status is :held(reason) and reason is not :resent))
-}
-
-spec fn ids_rise(reports: [Report]) -> Bool {
+pub spec fn ids_rise(reports: [Report]) -> Bool {
   every later in 0..reports.size {
     every earlier in 0..later { Int(reports[earlier].id) < Int(reports[later].id) }
   }
 }
 
 // A Precinct's claim only compares neighbors, since it's tested on each one that's read from disk.
-proof fn ids_keep_rising(reports: [Report]) {
+pub proof fn ids_keep_rising(reports: [Report]) {
   require every at in 1..reports.size { Int(reports[at - 1].id) < Int(reports[at].id) }
 
   claim ids_rise(reports)

@@ -47,3 +47,43 @@ pub fn Status.describe(self) -> Text {
     :final => "final"
   }
 }
+
+// ## Terms for claims
+
+pub spec fn is_accepted_or_final(report: Report) -> Bool { report.status is :accepted | :final }
+
+pub spec fn says(report: Report, source: Name, kind: Kind, counts: Counts) -> Bool {
+  report.source == source and report.kind == kind and report.counts == counts
+}
+
+pub spec fn stands_for(report: Report, source: Name, kind: Kind) -> Bool {
+  report.source == source and report.kind == kind and is_accepted_or_final(report)
+}
+
+// Whether both are one source's counts, or both its figures.
+pub spec fn is_alike(report: Report, other: Report) -> Bool {
+  report.source == other.source and report.kind == other.kind
+}
+
+// Whether the lists differ only in their figures.
+pub spec fn has_same_counts(reports: [Report], others: [Report]) -> Bool {
+  reports.all(report => report.kind is :figure or others.has(report))
+    and others.all(report => report.kind is :figure or reports.has(report))
+}
+
+// Whether the lists differ only in reports that are held or rejected.
+pub spec fn has_same_standing(reports: [Report], others: [Report]) -> Bool {
+  reports.all(report => not is_accepted_or_final(report) or others.has(report))
+    and others.all(report => not is_accepted_or_final(report) or reports.has(report))
+}
+
+// Whether the report was held for being above registration, or is held and is above it now.
+pub spec fn is_held_above(report: Report, registered: Int) -> Bool {
+  report.status is :held(reason)
+    and (reason is :over_registration or report.counts.sum() > registered)
+}
+
+// Whether `report` is `was` with this status.
+pub spec fn is_restated(report: Report, was: Report, status: Status) -> Bool {
+  report == Report { ..was, status }
+}
