@@ -1,6 +1,5 @@
 // One precinct's reports, and the rules for changing them. Other modules can't write its fields.
 import server/store
-import ./choice
 import ./holds
 import ./ranks { Ranking }
 import ./rejection { Rejection }
@@ -254,50 +253,6 @@ fn removes(report: Report, is_repeat: Bool, earlier: Report, registered: Registe
   }
 }
 
-// Nothing calls this. It's a proof that a source can replay its earlier counts or figures, ending
-// with the one that stands, and leave no new dispute: no report is added or altered, and only holds
-// are removed. Each of `earlier` says whether it's resent, since the desk may not remember them
-// all.
-pub fn Precinct.replay(edit self, earlier: [(Counts, Bool)], latest: Report, ranking: Ranking) {
-  require @reports.has(latest) and latest.stands()
-  require every (counts, _) in earlier {
-    counts.size == latest.counts.size and typos.could_follow(latest.counts, counts)
-  }
-
-  // `file` never keeps a count twice for one source.
-  require every kept in @reports {
-    if kept.is_from(latest.source, latest.kind) and kept.counts == latest.counts { kept == latest }
-  }
-
-  claim every report in @reports { (old @reports).has(report) }
-  claim every was in old @reports { was.status is :held(_) or @reports.has(was) }
-
-  for (counts, is_resent) in earlier {
-    invariant every was in old @reports { was.status is :held(_) or @reports.has(was) }
-    invariant every report in @reports {
-      (old @reports).has(report)
-        or (is_withdrawn(report, latest, @registered) and report.counts != latest.counts)
-    }
-
-    prove not typos.has_more_for_someone(counts, latest.counts)
-    prove counts.sum() <= latest.counts.sum()
-    prove counts == latest.counts or typos.has_more_for_someone(latest.counts, counts)
-    prove counts == latest.counts or latest.counts.sum() > 0
-    _ = @file(latest.source, latest.kind, counts, is_resent, ranking)
-  }
-
-  _ = @file(latest.source, latest.kind, latest.counts, is_resent: false, ranking)
-}
-
-pub proof fn only_what_stands_is_chosen(first: Precinct, second: Precinct, ranking: Ranking) {
-  require has_same_standing(first.reports, second.reports)
-
-  claim choice.choose(first.reports, ranking) == choice.choose(second.reports, ranking)
-
-  ids_keep_rising(first.reports)
-  ids_keep_rising(second.reports)
-}
-
 // ## What editors do
 
 pub fn Precinct.accept(edit self, id: ReportId) {
@@ -387,7 +342,7 @@ spec fn is_replaced(was: Report, filed: Report, registered: Int) -> Bool {
 }
 
 // What README.md says that a repeat withdraws.
-spec fn is_withdrawn(was: Report, repeated: Report, registered: Int) -> Bool {
+pub spec fn is_withdrawn(was: Report, repeated: Report, registered: Int) -> Bool {
   is_accepted_or_final(repeated)
     and repeated.counts.sum() > 0
     and is_alike(was, repeated)

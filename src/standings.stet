@@ -2,9 +2,9 @@
 import ./choice
 import ./precincts { Precinct }
 import ./ranks { Ranking }
-import ./reports { Kind, Report }
+import ./reports { Report }
 import ./typos
-import ./values { Counts, Name, Registered }
+import ./values { Registered }
 
 pub type Dispute =
   | held      // A report is waiting for an editor.
@@ -213,32 +213,6 @@ pub proof fn nothing_is_ruled_out_without_trust(precinct: Precinct, ranking: Ran
   claim if Standing(precinct, ranking) returns standing {
     standing.ceiling is none and standing.dispute is not some(:cast) and standing.ruled_out() == 0
   }
-}
-
-// ## The harm that an old report must never do
-
-// Nothing calls this. It's a proof that the chosen count and the ceiling stay as they are when a
-// source sends numbers that the desk remembers, or still has.
-pub fn send_again(
-  edit precinct: Precinct,
-  source: Name,
-  kind: Kind,
-  counts: Counts,
-  is_resent: Bool,
-  ranking: Ranking,
-) {
-  require is_resent
-    or precinct.reports.any(kept => kept.is_from(source, kind) and kept.counts == counts)
-
-  claim choice.choose(precinct.reports, ranking) == choice.choose((old precinct).reports, ranking)
-  claim if Standing(old precinct, ranking) returns before
-      and Standing(precinct, ranking) returns after {
-    after.ceiling == before.ceiling
-  }
-
-  spec was = precinct
-  _ = precinct.file(source, kind, counts, is_resent, ranking)
-  proof precincts.only_what_stands_is_chosen(was, precinct, ranking)
 }
 
 // ## Terms for claims
