@@ -5,6 +5,7 @@ part of precincts
 // that now fits still waits for an editor. A final report can't be held, since it would then be its
 // source's to replace.
 pub fn Precinct.set_registered(edit self, registered: Registered) {
+  // It's refused only below a final report, and changes just what the comment above says.
   claim fails == (old @reports).any(was => was.status is :final and was.counts.sum() > registered)
   claim @registered == if succeeds { registered } else { old @registered }
   claim @reports.size == (old @reports).size
@@ -37,7 +38,10 @@ pub fn Precinct.set_registered(edit self, registered: Registered) {
 }
 
 pub fn Precinct.accept(edit self, id: ReportId) {
+  // A decision about a figure leaves every count as it was.
   claim if (old self).has_figure(id) { has_same_counts(@reports, old @reports) }
+
+  // The report is made to stand whenever it may be, and otherwise nothing changes.
   claim if (old self).report_with(id) is some(report) and not is_accepted_or_final(report) {
     succeeds == (old self).may_promote(report)
       and if succeeds { @is_after_promoting(old self, report, :accepted) } else { self == old self }
@@ -49,6 +53,7 @@ pub fn Precinct.accept(edit self, id: ReportId) {
 }
 
 pub fn Precinct.mark_final(edit self, id: ReportId) {
+  // A count is made final whenever it may be, and otherwise nothing changes.
   claim if (old self).report_with(id) is some(report) and report.status is not :final {
     succeeds == (report.kind is :count and (old self).may_promote(report))
       and if succeeds { @is_after_promoting(old self, report, :final) } else { self == old self }
@@ -60,7 +65,10 @@ pub fn Precinct.mark_final(edit self, id: ReportId) {
 }
 
 pub fn Precinct.reject(edit self, id: ReportId) {
+  // A decision about a figure leaves every count as it was.
   claim if (old self).has_figure(id) { has_same_counts(@reports, old @reports) }
+
+  // Any report that the desk has can be rejected, and only its status changes.
   claim succeeds == ((old self).report_with(id) is not none)
   claim @registered == old @registered and @reports.size == (old @reports).size
   claim every at, was in old @reports {
@@ -72,6 +80,7 @@ pub fn Precinct.reject(edit self, id: ReportId) {
 }
 
 pub fn Precinct.reopen(edit self) {
+  // A final report goes back to being accepted, and nothing else changes.
   claim @registered == old @registered and @reports.size == (old @reports).size
   claim every at, was in old @reports {
     if was.status is :final {

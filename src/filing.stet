@@ -13,63 +13,14 @@ pub fn Precinct.file(
 ) -> Report {
   require kind is :count or counts.size == 1
 
+  // ## The report that's returned
+
+  // It's in the precinct, and has what the source sent.
   claim says(result, source, kind, counts) and @reports.has(result)
 
-  // A report above registration is held, unless an editor has already rejected it.
-  claim if counts.sum() > @registered { result.status is :held(_) | :rejected }
-  claim if result.status is :rejected | :final { (old @reports).has(result) }
-
-  // Whatever is sent, a source that has a report above registration waiting for an editor still
-  // has one of that kind afterward. So if it disputed the precinct, it still does.
-  claim every was in old @reports {
-    if is_held_above(was, @registered) {
-      @reports.any(report => is_alike(report, was) and is_held_above(report, @registered))
-    }
-  }
-
-  // The zeros that a feed sends as it restarts withdraw nothing.
-  claim if counts.sum() == 0 {
-    every report in old @reports {
-      if report.status is :held(_) { @reports.has(report) }
-    }
-  }
-
-  // Nothing that the source has sent before changes which reports stand.
-  claim if is_resent or (old @reports).any(kept => says(kept, source, kind, counts)) {
-    has_same_standing(@reports, old @reports)
-  }
-
-  // An old report is no correction. Within registration, it can only take the place of another.
-  claim if is_resent and counts.sum() <= @registered and not (old @reports).has(result) {
-    every report in old @reports { report.status is :held(:resent) or @reports.has(report) }
-  }
-
-  // A source can't alter another's reports, or undo a rejection.
-  claim every report in old @reports {
-    if report.source != source or report.status is :rejected { @reports.has(report) }
-  }
-
-  // Figures and counts never replace or withdraw each other.
-  claim every report in old @reports { report.kind == kind or @reports.has(report) }
-  claim if kind is :figure { has_same_counts(@reports, old @reports) }
-
-  // A source can't free a report that's held, either by repeating it or by sending another.
-  claim every report in @reports { report == result or (old @reports).has(report) }
+  // A repeat gets the report that the desk has, just as it was.
   claim if (old @reports).any(kept => says(kept, source, kind, counts)) {
     (old @reports).has(result)
-  }
-
-  // A repeat withdraws just the reports that `is_withdrawn` says.
-  claim if (old @reports).has(result) {
-    every report in old @reports {
-      @reports.has(report) != is_withdrawn(report, result, @registered)
-    }
-  }
-
-  // It can't change the registration, or replace a final report, even its own.
-  claim @registered == old @registered
-  claim every report in old @reports {
-    if report.status is :final { @reports.has(report) }
   }
 
   // A new report gets an id that no other has ever had, and the status that README.md gives it.
@@ -78,6 +29,50 @@ pub fn Precinct.file(
       and result.status == holds.due_status(old self, source, kind, counts, is_resent, ranking)
   }
 
+  // ## The rest of the precinct
+
+  // Nothing else is added or altered, so a source can't free a report that's held.
+  claim @registered == old @registered
+  claim every report in @reports { report == result or (old @reports).has(report) }
+
+  // Exactly the reports that README.md says under "Replacing" are removed.
+  claim if (old @reports).has(result) {
+    every was in old @reports { @reports.has(was) != is_withdrawn(was, result, @registered) }
+  }
+
+  claim if not (old @reports).has(result) {
+    every was in old @reports { @reports.has(was) != is_replaced(was, result, @registered) }
+  }
+
+  // ## Rules that must always hold, in their own words
+
+  // A report above registration is held, unless an editor has already rejected it. Whatever is
+  // sent, a source that has one waiting still has one of that kind, so its dispute goes on.
+  claim if counts.sum() > @registered { result.status is :held(_) | :rejected }
+  claim every was in old @reports {
+    if is_held_above(was, @registered) {
+      @reports.any(report => is_alike(report, was) and is_held_above(report, @registered))
+    }
+  }
+
+  // A source can't touch another's reports, undo a rejection or replace a final report.
+  claim every was in old @reports {
+    if was.source != source or was.status is :rejected | :final { @reports.has(was) }
+  }
+
+  // Nothing that the source has sent before changes which reports stand. Within registration, a
+  // resent report can only take the place of another.
+  claim if is_resent or (old @reports).any(kept => says(kept, source, kind, counts)) {
+    has_same_standing(@reports, old @reports)
+  }
+
+  claim if is_resent and counts.sum() <= @registered and not (old @reports).has(result) {
+    every was in old @reports { was.status is :held(:resent) or @reports.has(was) }
+  }
+
+  // A figure leaves every count as it was.
+  claim if kind is :figure { has_same_counts(@reports, old @reports) }
+
   // No source can confirm its own count. With a reason to hold it, a report is only accepted on the
   // word of another source, which no editor has thrown out.
   claim if not (old @reports).has(result) and result.status is not :held(_) {
@@ -85,12 +80,6 @@ pub fn Precinct.file(
       or (old @reports).any(
         other => other.source != source and other.counts == counts and other.status is not :rejected
       )
-  }
-
-  claim if not (old @reports).has(result) {
-    every report in old @reports {
-      @reports.has(report) != is_replaced(report, result, @registered)
-    }
   }
 
   // Feeds repeat themselves and clients retry, so a repeat isn't filed again.
