@@ -19,6 +19,8 @@ pub type Desk { state: State = State.new() }
 
 pub fn Desk.new() -> Desk { Desk {} }
 
+pub fn Desk.of(take state: State) -> Desk { Desk { state } }
+
 // A desk that's ready for reports on north/1, and trusts nobody, after any further commands.
 pub fn Desk.usual(further: [Str] = []) -> Desk {
   var desk = Desk()
@@ -37,14 +39,14 @@ pub fn Desk.cast(edit self, source: Name, ballots: Int, place: Str = "north/1") 
   @ask("CAST {place} {ballots}", source)
 }
 
-// The usual desk, but with the longest ballot, whose candidates are c0 to c31.
-pub fn Desk.with_full_ballot() -> Desk {
+// The usual desk, but with as many candidates as there can be, from c0 to c31.
+pub fn Desk.with_32_candidates() -> Desk {
   Desk.usual(["OPEN {List.filled_by(32, at => "c{at}").join(" ")}"])
 }
 
-// Reports on north/1 for the full ballot. Each of `votes` is a candidate's position and count, and
-// everyone else has 1.
-pub fn Desk.report_full_ballot(edit self, source: Name, votes: [(Int, Int)]) -> Text {
+// Reports on north/1 for those candidates. Each of `votes` is a candidate's position and count,
+// and everyone else has 1.
+pub fn Desk.report_32(edit self, source: Name, votes: [(Int, Int)]) -> Text {
   var counts = List.filled(32, 1)
   for (at, count) in votes { counts[at] = count }
 

@@ -22,7 +22,7 @@ pub type History {
   trails: store.Table<TrailKey, Trail> = store.Table(),
 
   // Raising this forgets every trail at once, where removing each could take more than one change
-  // may write.
+  // may write. It goes up with `State.dropped_era`, whose comment says why they may differ.
   era: Int = 0,
 }
 
@@ -118,6 +118,7 @@ pub spec fn History.accounts_for(self, place: Place, report: Report) -> Bool {
   covers(@pasts(place, report.source, report.kind), report.id, report.counts)
 }
 
+// The 100 is README.md's. It isn't `max_remembered`, so that lowering that breaks the proof.
 spec fn covers(pasts: [Past], id: ReportId, counts: Counts) -> Bool {
   pasts.any(past => past.counts == counts and Int(past.id) >= Int(id))
     or (pasts.size >= 100 and pasts.all(past => Int(past.id) >= Int(id)))

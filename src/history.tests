@@ -62,7 +62,7 @@ test "figures, other sources and other precincts push none of a source's counts 
 test "an old count is remembered through UNRANK and DROP, until the candidates change" {
   var desk = desk_after(2)
   desk.run(["UNRANK county", "RANK county 1", "REJECT north/1 2", "DROP north/1"])
-  (ballot, status) = each(("ann bob", "held:resent"), ("ann cy", "accepted"))
-  desk.run(["OPEN {ballot}", "OPEN ann bob", "PRECINCT north/1 5000"])
+  (candidates, status) = each(("ann bob", "held:resent"), ("ann cy", "accepted"))
+  desk.run(["OPEN {candidates}", "OPEN ann bob", "PRECINCT north/1 5000"])
   expect status_of(edit desk, 1_000) == status
 }

@@ -18,7 +18,7 @@ test "a lead that only equals the outstanding ballots is in reach" {
   expect desk.verdict() == "out_of_reach"
 }
 
-test "the lead is over the runner-up, wherever they are on the ballot" {
+test "the lead is over the runner-up, wherever they are in the list" {
   var desk = Desk.usual(["OPEN {each("ann bob cy", "cy ann bob", "bob cy ann")}"])
   _ = desk.ask("REPORT north/1 ann=400 bob=1 cy=390")
   expect desk.ask("TOTAL").contains(" leader=ann lead=10 verdict=in_reach ")

@@ -723,7 +723,7 @@ test "a command is logged even if it's refused, or the server dies as it's saved
   })
 }
 
-test "the longest ballot is logged in full" {
+test "the longest list of candidates is logged in full" {
   with_server(() => {
     open_desk()
     since = checkpoint()

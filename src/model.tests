@@ -4,8 +4,8 @@ import ./desk { Decision, Desk, sources }
 
 type Three = Int where 0 <= it <= 2  // With so few, random steps often meet.
 type Tens = Int where 0 <= it <= 5
-type BallotSize = Int where 2 <= it <= 4
-type Position = Int where 0 <= it <= 3  // On a shorter ballot, this wraps around.
+type CandidateCount = Int where 2 <= it <= 4
+type Position = Int where 0 <= it <= 3  // With fewer candidates, this wraps around.
 
 // `pick` selects one of the reports that the precinct has ever had, counting back from the latest.
 type Step =
@@ -22,7 +22,7 @@ type Step =
   | trust(source: Three, is_trusted: Bool)
   | decide(precinct: Three, pick: Three, decision: Decision)
   | reopen(precinct: Three)
-  | drop(precinct: Three, changes_ballot: Bool)  // If that's allowed, it's then added again.
+  | drop(precinct: Three, changes_candidates: Bool)  // If that's allowed, it's then added again.
 
 type Slip = swap(Position, Position) | extra_digit(Position) | one_short(Position)
 
@@ -38,7 +38,7 @@ data Rank { number: Int, is_trusted: Bool }
 
 // `forgotten` is how many entries there were when the candidates last changed.
 data Sheet { registered: Int, entries: List<Entry> = [], forgotten: Int = 0 }
-data Model { ballot_size: Int, sheets: List<Sheet>, ranks: List<Rank> }
+data Model { candidate_count: Int, sheets: List<Sheet>, ranks: List<Rank> }
 
 // ## Typos
 
@@ -286,19 +286,20 @@ fn Sheet.at_stake(self, ranks: [Rank]) -> Int {
 fn Model.take_step(edit self, edit desk: Desk, step: Step) {
   match step {
     :report(precinct, source, tens) =>
-      @report(edit desk, precinct, source, List.filled_by(@ballot_size, at => 10 * tens[at]))
+      @report(edit desk, precinct, source, List.filled_by(@candidate_count, at => 10 * tens[at]))
     :report_more(precinct, source, more, slip) => {
       latest = @sheets[precinct].entries.last_where(
         entry => not entry.is_figure and entry.mark is :accepted | :final
       )
-      votes = List.filled_by(@ballot_size, at => {
+      votes = List.filled_by(@candidate_count, at => {
         gain = if at % 2 == 0 { 10 * more[at] } else { more[at] }
         gain + if latest is some(entry) { entry.votes[at] } else { 0 }
       })
 
       @report(edit desk, precinct, source, mistyped(votes, slip))
     }
-    :zeros(precinct, source) => @report(edit desk, precinct, source, List.filled(@ballot_size, 0))
+    :zeros(precinct, source) =>
+      @report(edit desk, precinct, source, List.filled(@candidate_count, 0))
     :figure(precinct, source, tens) => {
       cast = @sheets[precinct].registered * (2 * tens + 1) / 10
       @report(edit desk, precinct, source, [cast], is_figure: true)
@@ -317,7 +318,7 @@ fn Model.take_step(edit self, edit desk: Desk, step: Step) {
     }
     :replay(precinct, source, is_figure) => @replay(edit desk, precinct, source, is_figure)
     :register(precinct, tens) => {
-      registered = 5 * @ballot_size * tens
+      registered = 5 * @candidate_count * tens
       reply = desk.ask("PRECINCT {places[precinct]} {registered}")
       expect reply == @sheets[precinct].register(registered)
     }
@@ -347,12 +348,12 @@ fn Model.take_step(edit self, edit desk: Desk, step: Step) {
         if entry.mark == :final { entry.mark = :accepted }
       }
     }
-    :drop(precinct, changes_ballot) => {
+    :drop(precinct, changes_candidates) => {
       is_free = @sheets[precinct].entries.all(entry => entry.mark is :rejected | :replaced)
       expect desk.ask("DROP {places[precinct]}") == if is_free { "OK" } else { "ERR in_use" }
       if not is_free { return }
       expect desk.ask("SHOW {places[precinct]}") == "ERR missing"
-      if changes_ballot { @change_ballot(edit desk, dropped: precinct) }
+      if changes_candidates { @change_candidates(edit desk, dropped: precinct) }
       @sheets[precinct].registered = 1_000
       desk.run(["PRECINCT {places[precinct]} 1000"])
     }
@@ -360,10 +361,10 @@ fn Model.take_step(edit self, edit desk: Desk, step: Step) {
 }
 
 // Tries to change the candidates, and then changes them back.
-fn Model.change_ballot(edit self, edit desk: Desk, dropped: Int) {
+fn Model.change_candidates(edit self, edit desk: Desk, dropped: Int) {
   is_free = every at in 0..places.size { at == dropped or @report_lines(at).is_empty() }
   expect desk.ask("OPEN eli flo") == if is_free { "OK" } else { "ERR in_use" }
-  desk.run(["OPEN {names[..@ballot_size].join(" ")}"])
+  desk.run(["OPEN {names[..@candidate_count].join(" ")}"])
   if not is_free { return }
   for edit entry in @sheets[dropped].entries { entry.mark = :replaced }
 
@@ -427,7 +428,7 @@ fn listing(lines: [Text]) -> Text { "OK {lines.size}" + lines.map(line => "\n{li
 
 fn Model.total_line(self, label: Str, sheets: [Sheet]) -> Text {
   chosen = sheets.flat_map(sheet => copy sheet.usable(@ranks).first_items(1))
-  votes = List.filled_by(@ballot_size, at => chosen.sum(entry => entry.votes[at]))
+  votes = List.filled_by(@candidate_count, at => chosen.sum(entry => entry.votes[at]))
   closed = sheets.count(sheet => sheet.is_closed(@ranks))
   disputed = sheets.count(sheet => sheet.dispute(@ranks) != "none")
   outstanding = sheets.sum(sheet => sheet.outstanding(@ranks))
@@ -435,7 +436,7 @@ fn Model.total_line(self, label: Str, sheets: [Sheet]) -> Text {
   ruled_out_text: Text = if ruled_out == 0 { "" } else { " ruled_out={ruled_out}" }
   at_stake = sheets.sum(sheet => sheet.at_stake(@ranks))
 
-  order = List.filled_by(@ballot_size, at => at).sorted_by(at => -votes[at])
+  order = List.filled_by(@candidate_count, at => at).sorted_by(at => -votes[at])
   lead = votes[order[0]] - votes[order[1]]
   leader = if lead > 0 { names[order[0]][..] } else { "*" }
   var verdict = if lead > 0 { "in_reach" } else { "tied" }
@@ -467,13 +468,13 @@ fn Model.report_lines(self, precinct: Int) -> List<Text> {
   })
 }
 
-fn check_night(ballot_size: BallotSize, trusted: [Bool], steps: [Step]) {
+fn check_night(candidate_count: CandidateCount, trusted: [Bool], steps: [Step]) {
   // The first precinct is tight enough for counts to pass its registration, and the others have
   // room for an extra digit.
-  sheets = [30 * ballot_size, 1_000, 1_000].map(registered => Sheet { registered })
+  sheets = [30 * candidate_count, 1_000, 1_000].map(registered => Sheet { registered })
   ranks = [1, 2, 2].map(number => Rank { number, is_trusted: false })
-  var desk = Desk.usual(), model = Model { ballot_size, sheets, ranks }
-  desk.run(["OPEN {names[..ballot_size].join(" ")}"])
+  var desk = Desk.usual(), model = Model { candidate_count, sheets, ranks }
+  desk.run(["OPEN {names[..candidate_count].join(" ")}"])
   for at, sheet in model.sheets { desk.run(["PRECINCT {places[at]} {sheet.registered}"]) }
 
   for source, is_trusted in trusted { model.take_step(edit desk, :trust(source, is_trusted)) }
@@ -495,17 +496,17 @@ fn check_night(ballot_size: BallotSize, trusted: [Bool], steps: [Step]) {
 }
 
 test "every reply agrees with the model" (
-  ballot_size: BallotSize,
+  candidate_count: CandidateCount,
   trusted: [Bool; 3],
   steps: List<Step>,
 ) {
-  check_night(ballot_size, trusted, steps)
+  check_night(candidate_count, trusted, steps)
 }
 
 // Even on a long night, a source seldom sends another's held count. So here each round has a count
 // on one precinct, then any step, and then an echo of that precinct's latest report.
 test "every reply agrees with the model when sources often agree" (
-  ballot_size: BallotSize,
+  candidate_count: CandidateCount,
   trusted: [Bool; 3],
   rounds: [(Three, [Tens; 4], Step, Three); 12],
 ) {
@@ -514,14 +515,14 @@ test "every reply agrees with the model when sources often agree" (
     steps += [:report(0, first, tens), between, :echo(0, second, 0)]
   }
 
-  check_night(ballot_size, trusted, steps)
+  check_night(candidate_count, trusted, steps)
 }
 
 // Generated lists tend to be short, and a precinct takes a while to gather reports.
 test "every reply agrees with the model on a long night" (
-  ballot_size: BallotSize,
+  candidate_count: CandidateCount,
   trusted: [Bool; 3],
   steps: [Step; 86],
 ) {
-  check_night(ballot_size, trusted, steps)
+  check_night(candidate_count, trusted, steps)
 }

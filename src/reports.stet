@@ -27,6 +27,7 @@ pub type Status =
   | rejected          // An editor threw it out.
   | final             // An editor chose it, and said that no ballots remain.
 
+// `kind` has a default because reports that were saved before there were figures have none.
 pub data Report { id: ReportId, source: Name, counts: Counts, status: Status, kind: Kind = :count }
   where kind is :count or counts.size == 1
 

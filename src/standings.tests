@@ -63,21 +63,21 @@ test "more ballots than the final report has make the rest outstanding again, in
   expect desk.outstanding() == "0"
 }
 
-test "a conflict is found wherever it is on the ballot, and puts the precinct's votes at stake" {
+test "a conflict is found between any two candidates, and puts the precinct's votes at stake" {
   at = each(0..32)
   other = (at + each(1, 16, 31)) % 32
-  var desk = Desk.with_full_ballot()
-  expect desk.report_full_ballot("county", [(at, 700), (other, 100)]) == "OK 1 accepted"
+  var desk = Desk.with_32_candidates()
+  expect desk.report_32("county", [(at, 700), (other, 100)]) == "OK 1 accepted"
   expect desk.field("TOTAL", "verdict") == "out_of_reach"
-  expect desk.report_full_ballot("wire", [(at, 699), (other, 105)]) == "OK 2 accepted"
+  expect desk.report_32("wire", [(at, 699), (other, 105)]) == "OK 2 accepted"
   expect desk.dispute() == "conflict"
   expect desk.ask("TOTAL").contains(" at_stake=1660 leader=c{at} lead=600 verdict=disputed ")
 }
 
-test "a vote that the final report lacks is a conflict, wherever it is on the ballot" {
-  var desk = Desk.with_full_ballot()
-  _ = desk.report_full_ballot("county", [])
-  _ = desk.report_full_ballot("wire", [(each(0..32), 2)])
+test "a vote that the final report lacks is a conflict, whichever candidate has it" {
+  var desk = Desk.with_32_candidates()
+  _ = desk.report_32("county", [])
+  _ = desk.report_32("wire", [(each(0..32), 2)])
   desk.run(["FINAL north/1 1"])
   expect desk.dispute() == "conflict"
 }

@@ -12,8 +12,10 @@ import ./values { Counts, Name, Place, Registered, Votes }
 
 const max_precincts = 50_000
 
-// A precinct as it was when it was dropped, and the number of the ballot that its reports are for.
-data Dropped { precinct: Precinct, ballot: Int }
+// A precinct as it was when it was dropped, and the `dropped_era` that it was dropped in.
+data Dropped { precinct: Precinct, era: Int }
+
+Dropped is store.Row { era as "ballot" }
 
 pub type State {
   pub readonly candidates: List<Name> = [],  // This is empty until the count is opened.
@@ -22,12 +24,16 @@ pub type State {
   pub readonly history: History = History(),
   dropped: store.Table<Place, Dropped> = store.Table(),
 
-  // This goes up whenever the candidates change. That forgets every dropped precinct's reports at
+  // Each change of candidates begins a new era. That forgets every dropped precinct's reports at
   // once, where rewriting each could take more than one change may write.
-  ballot: Int = 0,
+  //
+  // History numbers the same eras for itself, and neither number can stand in for the other. Each
+  // began at 0 in the release that added it, so saved data may have this one ahead by any amount,
+  // and rows that are marked with each. With one number, reports would be lost or come back.
+  dropped_era: Int = 0,
 }
 
-pub State is store.Tables
+pub State is store.Tables { dropped_era as "ballot" }
 
 pub const database = saved_state.Database<State>.new()
 
@@ -89,7 +95,7 @@ pub fn State.set_precinct(edit self, place: Place, registered: Registered) {
 
 fn State.dropped_precinct(self, place: Place) -> Precinct? {
   var dropped = try @dropped.get(place)
-  if dropped.ballot < @ballot { dropped.precinct.forget_reports() }
+  if dropped.era < @dropped_era { dropped.precinct.forget_reports() }
   dropped.precinct
 }
 
@@ -102,7 +108,7 @@ pub fn State.drop_precinct(edit self, place: Place) {
   precinct = @precinct(place)
   if precinct.reports.any(report => report.status is not :rejected) { fail Rejection.in_use }
   @precincts.remove(place)
-  @dropped.put(place, Dropped { precinct, ballot: @ballot })
+  @dropped.put(place, Dropped { precinct, era: @dropped_era })
 }
 
 // Names the candidates, and starts taking reports. It can be redone until the first one arrives.
@@ -112,7 +118,7 @@ pub fn State.open(edit self, candidates: [Name]) {
   if candidates == @candidates { return }
   if @has_reports() { fail Rejection.in_use }
   @candidates = copy candidates
-  @ballot += 1
+  @dropped_era += 1
   @history.forget()
 }
 
@@ -170,7 +176,7 @@ pub fn State.file(edit self, source: Name, place: Place, submission: Submission)
 
   // Only its own precinct changes, and only as `Precinct.file` says.
   claim @candidates == old @candidates and identical(@ranking, old @ranking)
-  claim identical(@dropped, old @dropped) and @ballot == old @ballot
+  claim identical(@dropped, old @dropped) and @dropped_era == old @dropped_era
   claim every other: Place {
     other == place or @precincts.row(other) == (old @precincts).row(other)
   }
@@ -192,7 +198,7 @@ pub fn State.file(edit self, source: Name, place: Place, submission: Submission)
   if submission is :figure(_) and not @ranking.trusts(source) { fail Rejection.untrusted }
   @check_open()
   (kind, counts): (Kind, Counts) = match submission {
-    :count(votes) => (:count, @in_ballot_order(votes))
+    :count(votes) => (:count, @in_candidate_order(votes))
     :figure(cast) => (:figure, [cast])
   }
 
@@ -203,7 +209,7 @@ pub fn State.file(edit self, source: Name, place: Place, submission: Submission)
   report
 }
 
-fn State.in_ballot_order(self, votes: [(Name, Votes)]) -> Counts {
+fn State.in_candidate_order(self, votes: [(Name, Votes)]) -> Counts {
   // The candidates are all different, so if each is found, none was given twice.
   if votes.size != @candidates.size { fail Rejection.counts }
   @candidates.map(candidate => {
@@ -279,7 +285,7 @@ fn after_filing(
 pub spec fn State.reports_kept(self, place: Place) -> [Report] {
   if @precincts.row(place) is some(precinct) { return precinct.reports }
   dropped = @dropped.row(place) else return []
-  if dropped.ballot < @ballot { [] } else { dropped.precinct.reports }
+  if dropped.era < @dropped_era { [] } else { dropped.precinct.reports }
 }
 
 // The highest id that has been given out at a place.
@@ -310,11 +316,11 @@ spec fn keeps_history(before: State, after: State, place: Place) -> Bool {
   }) and after.history.follows(before.history, place, before.reports_kept(place))
 }
 
-// Whether every count has votes for each candidate, and no report is for a ballot that's yet to
-// come.
+// Whether every count has votes for each candidate, and no precinct was dropped in an era that's
+// yet to come.
 spec fn State.has_whole_reports(self) -> Bool {
   every place: Place {
-    (if @dropped.row(place) is some(dropped) { dropped.ballot <= @ballot })
+    (if @dropped.row(place) is some(dropped) { dropped.era <= @dropped_era })
       and every report in @reports_kept(place) {
         report.kind is :figure or report.counts.size == @candidates.size
       }

@@ -1,3 +1,19 @@
+import ./desk { Desk }
+
+test "saved data whose two eras differ remembers and forgets just what other data does" {
+  var desk = Desk.of(State { dropped_era: each(0, 1, 5) })
+  desk.run(["PRECINCT north/1 1000", "RANK county 1", "OPEN ann bob"])
+  _ = desk.report("county", 60, 40)
+  _ = desk.report("county", 70, 45)
+  desk.run(["REJECT north/1 2", "DROP north/1"])
+
+  (candidates, statuses) = each(("ann bob", "2 rejected, 3 held:resent"), ("ann cy", "3 accepted"))
+  desk.run(["OPEN {candidates}", "OPEN ann bob", "PRECINCT north/1 1000"])
+  _ = desk.report("county", 60, 40)
+  expect desk.statuses() == statuses
+}
+
+// ## The rules
 // These tests break each rule in `State.rules` on purpose, which the commands never do.
 
 // Returns whether the rules allow this edit, starting from a State that has one report.

@@ -136,7 +136,7 @@ fn run_command(editor: Name, command: Command) {
 fn describe(command: Command) -> LogLine {
   :open(candidates) = command else return "{command}"
 
-  // The log cuts a value off at 1,000 bytes, and a whole ballot can be longer.
+  // The log cuts a value off at 1,000 bytes, and the list of candidates can be longer.
   var line: LogLine = "open"
   for candidate in candidates { line.add(" {candidate}") }
 

@@ -5,7 +5,7 @@ import ./ranks { Ranking }
 import ./state { State }
 import ./values
 
-type BallotSize = Int where 2 <= it <= values.max_candidates
+type CandidateCount = Int where 2 <= it <= values.max_candidates
 
 fn two_regions() -> Desk {
   var desk = Desk.usual()
@@ -64,7 +64,7 @@ test "the totals can be read when a source has sent the largest count from thous
 // No sum can be larger than when every precinct is like the one that adds the most to it.
 test "the largest election has a total and a verdict, whatever its precincts have reported" (
   registered: values.Registered,
-  candidate_count: BallotSize,
+  candidate_count: CandidateCount,
   votes: [values.Votes; 2],
 ) {
   var ranking = Ranking(), precinct = Precinct(registered)

@@ -73,16 +73,16 @@ test "a typo isn't the baseline for the next report" {
   expect desk.report("county", 65, 42) == "OK 4 accepted"
 }
 
-test "a typo is held wherever it is on the ballot" {
+test "a typo is held, whichever candidate has it" {
   at = each(0..32)
   other = (at + each(1, 16, 31)) % 32
-  var desk = Desk.with_full_ballot()
-  expect desk.report_full_ballot("county", [(at, 60), (other, 40)]) == "OK 1 accepted"
-  expect desk.report_full_ballot("county", [(at, 600), (other, 40)]) == "OK 2 held:jump"
-  expect desk.report_full_ballot("county", [(at, 59), (other, 40)]) == "OK 3 held:decrease"
-  expect desk.report_full_ballot("county", [(at, 45), (other, 60)]) == "OK 4 held:swapped"
-  expect desk.report_full_ballot("county", [(at, 100), (other, 150)]) == "OK 5 held:swapped"
-  expect desk.report_full_ballot("county", [(at, 61), (other, 40)]) == "OK 6 accepted"
+  var desk = Desk.with_32_candidates()
+  expect desk.report_32("county", [(at, 60), (other, 40)]) == "OK 1 accepted"
+  expect desk.report_32("county", [(at, 600), (other, 40)]) == "OK 2 held:jump"
+  expect desk.report_32("county", [(at, 59), (other, 40)]) == "OK 3 held:decrease"
+  expect desk.report_32("county", [(at, 45), (other, 60)]) == "OK 4 held:swapped"
+  expect desk.report_32("county", [(at, 100), (other, 150)]) == "OK 5 held:swapped"
+  expect desk.report_32("county", [(at, 61), (other, 40)]) == "OK 6 accepted"
   desk.run(["FINAL north/1 6"])
-  expect desk.report_full_ballot("wire", [(at, 62), (other, 40)]) == "OK 7 held:after_final"
+  expect desk.report_32("wire", [(at, 62), (other, 40)]) == "OK 7 held:after_final"
 }
