@@ -83,8 +83,7 @@ pub fn Standing.new(precinct: Precinct, ranking: Ranking) -> Standing {
 
   chosen = choice.choose(precinct.reports, ranking)
   ceiling = find_ceiling(precinct.reports, ranking)
-  var dispute = find_dispute(precinct.reports, chosen, ranking)
-  if dispute is none and is_ceiling_passed(precinct.reports, ceiling, ranking) { dispute = :cast }
+  dispute = find_dispute(precinct.reports, chosen, ceiling, ranking)
 
   var largest_held = 0
   for at, report in precinct.reports {
@@ -119,23 +118,24 @@ fn find_ceiling(reports: [Report], ranking: Ranking) -> Size? {
   ceiling
 }
 
-fn find_dispute(reports: [Report], chosen: Report?, ranking: Ranking) -> Dispute? {
+// Returns the first that applies of `held`, `conflict` and `cast`.
+fn find_dispute(reports: [Report], chosen: Report?, ceiling: Size?, ranking: Ranking) -> Dispute? {
   claim (result is some(:held)) == reports.any(report => waits(report, ranking))
-  claim result is not some(:cast)
-  claim (result is not none)
+  claim (result is some(:held | :conflict))
     == reports.any(report => { waits(report, ranking) or disputes(report, chosen, ranking) })
 
-  var dispute: Dispute? = none
+  var has_conflict = false
   for report in reports {
     if not is_heeded(report, ranking) { continue }
     if report.status is :held(_) { return :held }
     if report.kind is :figure { continue }
     if report.stands() and chosen is some(counted) and contradicts(report, counted) {
-      dispute = :conflict
+      has_conflict = true
     }
   }
 
-  dispute
+  if has_conflict { return :conflict }
+  if is_ceiling_passed(reports, ceiling, ranking) { :cast } else { none }
 }
 
 // Whether a count has more ballots than a ceiling that no final report overrules.
