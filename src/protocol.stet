@@ -36,40 +36,65 @@ pub fn parse_sign_in(line: [u8]) -> Text {
 pub fn parse(line: [u8]) -> Request {
   text = line.utf8() else fail Rejection.unknown
   words = text.words().list()
-  match words[..] {
-    ["REPORT", place, ..] => :report(parse_place(place), :count(words[2..].map(parse_votes)))
-    ["CAST", place, cast] => :report(parse_place(place), :figure(parse_cast(cast)))
-    ["OPEN", ..] => :command(:open(words[1..].map(parse_name)))
-    ["PRECINCT", place, registered] =>
+  [verb, ..] = words[..] else fail Rejection.unknown
+  args = words[1..]
+  match verb {
+    "REPORT" => {
+      [place, ..] = args else fail Rejection.args
+      :report(parse_place(place), :count(args[1..].map(parse_votes)))
+    }
+    "CAST" => {
+      (place, cast) = two_of(args)
+      :report(parse_place(place), :figure(parse_cast(cast)))
+    }
+    "PRECINCT" => {
+      (place, registered) = two_of(args)
       :command(:set_precinct(parse_place(place), parse_registered(registered)))
-    ["DROP", place] => :command(:drop(parse_place(place)))
-    ["RANK", source, rank] => :command(:rank(parse_name(source), parse_rank(rank)))
-    ["UNRANK", source] => :command(:unrank(parse_name(source)))
-    ["TRUST", source] => :command(:trust(parse_name(source)))
-    ["UNTRUST", source] => :command(:untrust(parse_name(source)))
-    ["ACCEPT", place, id] => :command(:accept(parse_place(place), parse_id(id)))
-    ["REJECT", place, id] => :command(:reject(parse_place(place), parse_id(id)))
-    ["FINAL", place, id] => :command(:mark_final(parse_place(place), parse_id(id)))
-    ["REOPEN", place] => :command(:reopen(parse_place(place)))
-    ["TOTAL"] => :query(:total(none))
-    ["TOTAL", region] => :query(:total(parse_name(region)))
-    ["REGIONS"] => :query(:regions(none))
-    ["REGIONS", after] => :query(:regions(parse_name(after)))
-    ["SHOW", place] => :query(:show(parse_place(place)))
-    ["SOURCES"] => :query(:sources)
-    ["PRECINCTS"] => :query(:precincts(none))
-    ["PRECINCTS", after] => :query(:precincts(parse_place(after)))
-    ["DISPUTES"] => :query(:disputes(none))
-    ["DISPUTES", after] => :query(:disputes(parse_place(after)))
-    [word, ..] if is_command(word) => fail Rejection.args
+    }
+    "DROP" => :command(:drop(parse_place(one_of(args))))
+    "RANK" => {
+      (source, rank) = two_of(args)
+      :command(:rank(parse_name(source), parse_rank(rank)))
+    }
+    "UNRANK" => :command(:unrank(parse_name(one_of(args))))
+    "TRUST" => :command(:trust(parse_name(one_of(args))))
+    "UNTRUST" => :command(:untrust(parse_name(one_of(args))))
+
+    // Any number of names parses, since `State.open` says what's wrong with too few or too many.
+    "OPEN" => :command(:open(args.map(parse_name)))
+    "ACCEPT" => {
+      (place, id) = two_of(args)
+      :command(:accept(parse_place(place), parse_id(id)))
+    }
+    "REJECT" => {
+      (place, id) = two_of(args)
+      :command(:reject(parse_place(place), parse_id(id)))
+    }
+    "FINAL" => {
+      (place, id) = two_of(args)
+      :command(:mark_final(parse_place(place), parse_id(id)))
+    }
+    "REOPEN" => :command(:reopen(parse_place(one_of(args))))
+    "TOTAL" => :query(:total(at_most_one_of(args).map(parse_name)))
+    "REGIONS" => :query(:regions(at_most_one_of(args).map(parse_name)))
+    "PRECINCTS" => :query(:precincts(at_most_one_of(args).map(parse_place)))
+    "DISPUTES" => :query(:disputes(at_most_one_of(args).map(parse_place)))
+    "SHOW" => :query(:show(parse_place(one_of(args))))
+    "SOURCES" => if args.is_empty() { :query(:sources) } else { fail Rejection.args }
     else => fail Rejection.unknown
   }
 }
 
-fn is_command(word: Str) -> Bool {
-  word is "REPORT" | "PRECINCT" | "DROP" | "RANK" | "UNRANK" | "ACCEPT" | "REJECT" | "FINAL"
-    | "REOPEN" | "SHOW" | "SOURCES" | "PRECINCTS" | "DISPUTES" | "TOTAL" | "REGIONS" | "TRUST"
-    | "UNTRUST" | "CAST"
+fn at_most_one_of(args: [Str]) -> Str? {
+  if args.size > 1 { fail Rejection.args }
+  args.first()
+}
+
+fn one_of(args: [Str]) -> Str { at_most_one_of(args) else fail Rejection.args }
+
+fn two_of(args: [Str]) -> (Str, Str) {
+  [first, second] = args else fail Rejection.args
+  (first, second)
 }
 
 fn parse_name(word: Str) -> Name { Name.of(word) else fail Rejection.bad_name }

@@ -13,6 +13,11 @@ test "a request with too few arguments or too many is refused for that" {
   for line in too_few[..] + no_id + too_many { expect parse(line) fails :args }
 }
 
+test "the number of arguments is checked before any of them" {
+  verb = each("CAST", "PRECINCT", "RANK", "ACCEPT", "REJECT", "FINAL", "DROP", "TRUST", "TOTAL")
+  expect parse("{verb} ? ? ?") fails :args
+}
+
 test "a precinct is a region and a name" {
   place = each("north", "north/", "/1", "North/1", "a/b/c", "a/b=c")
   expect parse("PRECINCT {place} 5") fails :bad_name
