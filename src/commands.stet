@@ -10,7 +10,7 @@ pub fn run(edit state: State, command: Command) {
   // It does what it says.
   claim if succeeds { is_carried_out(command, state) }
 
-  // A command about a listed precinct is refused only for a reason that NOTES.md gives.
+  // A command about a listed precinct is refused only as README.md and NOTES.md say.
   claim every place: Place {
     if names_place(command, place) and (old state).precincts.row(place) is some(precinct) {
       succeeds == is_in_order(command, precinct)

@@ -118,7 +118,8 @@ pub spec fn History.accounts_for(self, place: Place, report: Report) -> Bool {
   covers(@pasts(place, report.source, report.kind), report.id, report.counts)
 }
 
-// The 100 is README.md's. It isn't `max_remembered`, so that lowering that breaks the proof.
+// The 100 restates README.md on purpose. Had this used `max_remembered`, a slip there would change
+// the claims along with the code.
 spec fn covers(pasts: [Past], id: ReportId, counts: Counts) -> Bool {
   pasts.any(past => past.counts == counts and Int(past.id) >= Int(id))
     or (pasts.size >= 100 and pasts.all(past => Int(past.id) >= Int(id)))

@@ -1,5 +1,5 @@
 // Why a request was refused. The client gets "ERR", the case's name and its explanation, so the
-// names can't change. `ballot` is about the list of candidates, but elsewhere it's a voter's paper.
+// names can't change. This is the only place where `ballot` means the list of candidates.
 pub table Rejection | explanation: Str {
   auth              | "begin with AUTH and a valid token"
   denied            | "that isn't for your kind of token"

@@ -15,6 +15,7 @@ const max_precincts = 50_000
 // A precinct as it was when it was dropped, and the `dropped_era` that it was dropped in.
 data Dropped { precinct: Precinct, era: Int }
 
+// Saved data still has the old name of this field, and of `dropped_era`.
 Dropped is store.Row { era as "ballot" }
 
 pub type State {
