@@ -107,6 +107,11 @@ fn Precinct.make_way_for(edit self, report: Report, is_repeat: Bool) {
 // Whether a report that has just arrived, for the first time or as a repeat, replaces or withdraws
 // an earlier one. The first line that applies decides it.
 fn removes(report: Report, is_repeat: Bool, earlier: Report, registered: Registered) -> Bool {
+  // The proof of `file` needs this. It knows that no report that stands is above registration.
+  claim if is_repeat and not (is_accepted_or_final(report) and report.counts.sum() > registered) {
+    result == is_withdrawn(earlier, report, registered)
+  }
+
   if not earlier.is_from(report.source, report.kind) { return false }
   if is_repeat and not report.stands() { return false }
   match earlier.status {
